@@ -1,0 +1,15 @@
+# Notes
+
+## Open questions about the spec
+- **May the fields of an inseparable group change places among themselves?** We assume not. A group moves as one piece, and keeps its order and its padding, since that's the safer reading.
+- **May an arrangement be larger than the original?** We assume so, since gaps need room, and a record's size isn't among the spec's constraints. A test that relies on the size has that reported as an assumption.
+- **What is one change?** We take it to be one field or group that's moved to another place in the order, or one gap. The fields that slide along to make room aren't changes of their own. So undoing a change is always legal.
+
+## Rules that must always hold
+1. My test is never given a layout that breaks what I declared. Each field is aligned, pinned fields stay where they are, and groups stay together.
+2. No two fields ever share a byte, and none sticks out of the record.
+3. The same seed gives me the same arrangements.
+4. The example that's reported really fails my test.
+5. If I undo any one of the example's changes, my test passes.
+6. With no changes, I get exactly the layout that I described.
+7. Narrowing takes few runs of my test, even on a large record.
