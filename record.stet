@@ -1,0 +1,125 @@
+// A record's description, and the constraints that were declared for it.
+
+// The largest record, in bytes. It leaves room to add up any number of gaps without overflow.
+pub const max_size = 1 << 32
+
+// A field of the original record. Without an offset, it goes where a C compiler would put it.
+pub data Field { name: Text, size: Int, alignment: Int, offset: Int? = none }
+
+// Why a description was refused. A case's text is the name of the field at fault.
+pub type DescriptionError =
+  | duplicate_field(Text)
+  | unknown_field(Text)
+  | negative_size(Text)
+  | bad_alignment(Text)
+  | misaligned(Text)
+  | overlapping(Text)
+  | interrupts_group(Text)
+  | bad_record_size
+  | too_large
+
+DescriptionError is Shown {
+  fn text(self) -> Text {
+    match self {
+      :duplicate_field(name) => "two fields are called {name}"
+      :unknown_field(name) => "no field is called {name}"
+      :negative_size(name) => "{name} has a negative size"
+      :bad_alignment(name) => "the alignment of {name} isn't a power of two"
+      :misaligned(name) => "the offset of {name} isn't a multiple of its alignment"
+      :overlapping(name) =>
+        "{name} starts before the record does, or before the previous field ends"
+      :interrupts_group(name) => "{name} lies inside a group that it doesn't belong to"
+      :bad_record_size => "the record's size has to cover its fields, and suit their alignments"
+      :too_large => "a size, an offset or an alignment is over {max_size} bytes"
+    }
+  }
+}
+
+internal type Extent = Int where 0 <= it <= max_size
+internal type Alignment = Int where 1 <= it <= max_size and it.is_power_of_two()
+
+// A field that has been checked, at its original offset.
+internal data Member { name: Text, offset: Extent, size: Extent, alignment: Alignment }
+
+internal fn Member.end(self) -> Int { @offset + @size }
+
+// What was declared about a member. `is_joined` says that it's in a group with the previous one.
+internal data Ties { is_pinned: Bool = false, is_joined: Bool = false }
+
+// The members and their names, which all of a record's layouts share.
+internal data Catalog { members: List<Member>, positions: Map<Text, Size> }
+
+pub type Record {
+  internal readonly catalog: Frozen<Catalog>,
+  internal readonly ties: List<Ties>,
+  pub readonly size: Extent,
+  pub readonly alignment: Alignment,
+}
+
+// Describes a record. List the fields in the order that they have in memory.
+// - A pinned field never leaves its offset.
+// - The fields of a group have to be neighbors, and move as one piece. Groups that share a field
+//   become one, and a group with a pinned field doesn't move.
+// - Give `size` if the record has more padding at its end than alignment calls for.
+pub fn Record.new(
+  fields: [Field],
+  pinned: [Str] = [],
+  groups: [List<Str>] = [],
+  size: Int? = none,
+) -> Record fails DescriptionError {
+  members = lay_out(fields)
+  positions = index_names(members)
+
+  var ties = List.filled(members.size, Ties {})
+  for name in pinned { ties[position_of(positions, name)].is_pinned = true }
+  for group in groups {
+    inside = group.map(name => position_of(positions, name)).sorted()
+    for i in 1..inside.size {
+      next = inside[i - 1] + 1
+      if inside[i] > next { fail :interrupts_group(members[next].name) }
+      if inside[i] == next { ties[next].is_joined = true }
+    }
+  }
+
+  alignment = members.map(member => member.alignment).max() else 1
+  end = members.last()?.end() else 0
+  total = size else end.round_up(alignment)
+  if total < end or total % alignment != 0 { fail :bad_record_size }
+  Record {
+    catalog: Frozen.of(Catalog { members, positions }),
+    ties,
+    size: Extent.of(total) else fail :too_large,
+    alignment,
+  }
+}
+
+fn lay_out(fields: [Field]) -> List<Member> fails DescriptionError {
+  var members = List<Member>(), end = 0
+  for field in fields {
+    if field.size < 0 { fail :negative_size(field.name) }
+    if field.size > max_size or field.alignment > max_size { fail :too_large }
+    alignment = Alignment.of(field.alignment) else fail :bad_alignment(field.name)
+    offset = field.offset else end.round_up(alignment)
+    if offset < end { fail :overlapping(field.name) }
+    if offset % alignment != 0 { fail :misaligned(field.name) }
+    if offset > max_size - field.size { fail :too_large }
+    members.push(Member { name: field.name, offset, size: field.size, alignment })
+    end = offset + field.size
+  }
+
+  members
+}
+
+fn index_names(members: [Member]) -> Map<Text, Size> fails DescriptionError {
+  var positions = Map<Text, Size>()
+  for position, member in members {
+    if positions.has(member.name) { fail :duplicate_field(member.name) }
+    positions[member.name] = position
+  }
+
+  positions
+}
+
+fn position_of(positions: Map<Text, Size>, name: Str) -> Size fails DescriptionError {
+  positions.get(name) else fail :unknown_field(name)
+}

@@ -1,0 +1,53 @@
+fn field(name: Str, size: Int, alignment: Int = 1, offset: Int? = none) -> Field {
+  Field { name, size, alignment, offset }
+}
+
+fn offsets(record: Record) -> List<Int> { record.catalog.members.map(member => Int(member.offset)) }
+
+fn letters() -> List<Field> { ["a", "b", "c", "d"].map(name => field(name, 1)) }
+
+test "fields go where a C compiler would put them" {
+  record = Record([field("a", 1), field("b", 8, 8), field("c", 2, 2), field("d", 3)])
+  expect offsets(record) == [0, 8, 16, 18]
+  expect record.size == 24 and record.alignment == 8
+}
+
+test "offsets and a size that are given are kept" {
+  record = Record([field("a", 1, offset: 3), field("b", 4, 4, 12), field("c", 1)], size: 32)
+  expect offsets(record) == [3, 12, 16] and record.size == 32
+}
+
+test "a group may be listed in any order, and may repeat a name" {
+  record = Record(letters(), pinned: ["d"], groups: [["c", "b", "c"], []])
+  expect record.ties.map(ties => ties.is_joined) == [false, false, true, false]
+  expect record.ties.map(ties => ties.is_pinned) == [false, false, false, true]
+}
+
+test "an original that couldn't exist is refused" {
+  expect Record([field("a", 1), field("a", 1)]) fails :duplicate_field("a")
+  expect Record([field("a", -1)]) fails :negative_size("a")
+  expect Record([field("a", 4, each(-4, 0, 3, Int.min_value()))]) fails :bad_alignment("a")
+  expect Record([field("a", 4, 4, 2)]) fails :misaligned("a")
+  expect Record([field("a", 4, offset: -1)]) fails :overlapping("a")
+  expect Record([field("a", 4), field("b", 1, offset: 3)]) fails :overlapping("b")
+  expect Record([field("a", 8, 4)], size: each(-4, 4, 9)) fails :bad_record_size
+}
+
+test "constraints that don't fit the original are refused" {
+  expect Record(letters(), pinned: ["z"]) fails :unknown_field("z")
+  expect Record(letters(), groups: [["a", "z"]]) fails :unknown_field("z")
+  expect Record(letters(), groups: [["a", "b", "d"]]) fails :interrupts_group("c")
+}
+
+test "a record can have 4 GiB, and no more" {
+  expect Record([field("a", 1 << 32, 1 << 32)]).size == 1 << 32
+  expect Record([field("a", 1 << 32), field("b", 1)]) fails :too_large
+  expect Record([field("a", Int.max_value())]) fails :too_large
+  expect Record([field("a", 1, 1 << 62)]) fails :too_large
+  expect Record([field("a", 1, offset: Int.max_value())]) fails :too_large
+  expect Record([field("a", 1)], size: Int.max_value()) fails :too_large
+}
+
+test "any description is accepted or refused, without a panic" (fields: List<Field>, size: Int?) {
+  _ = Record(fields, size: size) catch _ { return }
+}
