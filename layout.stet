@@ -1,0 +1,64 @@
+// What a test is given: where each field is in one arrangement of a record.
+
+import ./record { Catalog, Record }
+
+// The offset of each member, in the original's order, and the size of the whole record.
+internal data Placement { offsets: List<Int>, size: Int }
+
+pub type Layout { catalog: Frozen<Catalog>, internal readonly placement: Placement }
+
+Layout is Equal
+
+internal fn Layout.new(record: Record, take placement: Placement) -> Layout {
+  Layout { catalog: record.catalog, placement }
+}
+
+// The record's size in bytes, which is never less than the original's.
+pub fn Layout.size(self) -> Int { @placement.size }
+
+// Returns zeroed bytes for one record.
+pub fn Layout.blank(self) -> List<u8> { List.filled(@size(), u8(0)) }
+
+// Where a field starts. This and the methods below panic if the record has no such field.
+pub fn Layout.offset(self, name: Str) -> Int { @placement.offsets[@position(name)] }
+
+pub fn Layout.size_of(self, name: Str) -> Int { @catalog.members[@position(name)].size }
+
+// Returns a field's part of a record's bytes.
+pub fn Layout.read(self, bytes: [u8], name: Str) -> [u8] {
+  (start, end) = @span(name)
+  bytes[start..end]
+}
+
+// Replaces a field's part of a record's bytes. The value has to be as large as the field.
+pub fn Layout.write(self, edit bytes: [u8], name: Str, value: [u8]) {
+  (start, end) = @span(name)
+  bytes[start..end].copy_from(value)
+}
+
+fn Layout.span(self, name: Str) -> (Int, Int) {
+  position = @position(name)
+  start = @placement.offsets[position]
+  (start, start + @catalog.members[position].size)
+}
+
+fn Layout.position(self, name: Str) -> Size {
+  @catalog.positions.get(name) else panic("the record has no field called {name}")
+}
+
+// Lists the fields in memory order, as in "kind@0 length@4 (8 bytes)".
+Layout is Shown {
+  fn text(self) -> Text {
+    var order = List.filled_by(@catalog.members.size, i => i), text = ""
+    order.sort_by_int(i => @placement.offsets[i])
+    for i in order {
+      text.add("{@catalog.members[i].name}@{@placement.offsets[i]} ")
+    }
+
+    text + "({@size().with_noun("byte", "bytes")})"
+  }
+}
+
+internal fn original_placement(record: Record) -> Placement {
+  Placement { offsets: record.catalog.members.map(member => Int(member.offset)), size: record.size }
+}
