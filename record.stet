@@ -49,9 +49,33 @@ internal data Ties { is_pinned: Bool = false, is_joined: Bool = false }
 // The members and their names, which all of a record's layouts share.
 internal data Catalog { members: List<Member>, positions: Map<Text, Size> }
 
+// The members from `first` to `last`, which move as one piece. It's a group, or a single field.
+internal data Block {
+  first: Size,
+  last: Size,
+  start: Int,
+  size: Int,
+  alignment: Alignment,
+  is_pinned: Bool,
+  // The original's padding before it, beyond what alignment calls for. That moves with it.
+  lead: Int = 0,
+}
+
+internal fn Block.end(self) -> Int { @start + @size }
+
+// The first offset from `at` on that keeps every member aligned. A group needn't start with its
+// most aligned member, so it's the distance moved that has to be a multiple of the alignment.
+internal fn Block.first_fit(self, at: Int) -> Int {
+  mask = @alignment - 1
+  phase = @start & mask
+  ((at - phase + mask) & ~mask) + phase
+}
+
 pub type Record {
   internal readonly catalog: Frozen<Catalog>,
   internal readonly ties: List<Ties>,
+  internal readonly blocks: List<Block>,
+  internal readonly pinned_blocks: List<Block>,
   pub readonly size: Extent,
   pub readonly alignment: Alignment,
 }
@@ -85,9 +109,12 @@ pub fn Record.new(
   end = members.last()?.end() else 0
   total = size else end.round_up(alignment)
   if total < end or total % alignment != 0 { fail :bad_record_size }
+  blocks = form_blocks(members, ties)
   Record {
     catalog: Frozen.of(Catalog { members, positions }),
     ties,
+    blocks,
+    pinned_blocks: blocks.filter(block => block.is_pinned),
     size: Extent.of(total) else fail :too_large,
     alignment,
   }
@@ -108,6 +135,36 @@ fn lay_out(fields: [Field]) -> List<Member> fails DescriptionError {
   }
 
   members
+}
+
+fn form_blocks(members: [Member], ties: [Ties]) -> List<Block> {
+  var blocks = List<Block>()
+  for i, member in members {
+    if ties[i].is_joined {
+      edit block = blocks[blocks.size - 1]
+      block.last = i
+      block.size = member.end() - block.start
+      block.alignment = max(block.alignment, member.alignment)
+      block.is_pinned = block.is_pinned or ties[i].is_pinned
+    } else {
+      blocks.push(Block {
+        first: i,
+        last: i,
+        start: member.offset,
+        size: member.size,
+        alignment: member.alignment,
+        is_pinned: ties[i].is_pinned,
+      })
+    }
+  }
+
+  var end = 0
+  for edit block in blocks {
+    block.lead = block.start - block.first_fit(end)
+    end = block.end()
+  }
+
+  blocks
 }
 
 fn index_names(members: [Member]) -> Map<Text, Size> fails DescriptionError {

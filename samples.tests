@@ -1,0 +1,69 @@
+// Records for the other tests, and the rules that their layouts have to keep.
+
+import ./layout { Layout }
+import ./record { Field, Record }
+
+// Fields whose alignments are their sizes, as C's numbers have.
+pub fn numbers(fields: [(Str, Int)]) -> List<Field> {
+  fields.map(((name, size)) => Field { name, size, alignment: size })
+}
+
+pub type Small = Int where 0 <= it <= 9
+pub type Power = Int where 0 <= it <= 4
+pub type Tie = free | also_free | joined | pinned | joined_and_pinned
+
+// A generated field. `skipped` counts the aligned offsets that are left empty before it.
+pub data Sketch { size: Small, power: Power, skipped: Power, tie: Tie }
+
+// A description, in a form that the tests can read without asking the package.
+pub data Sample { fields: List<Field>, offsets: List<Int>, ties: List<Tie>, size: Int }
+
+pub fn Sample.new(sketches: [Sketch]) -> Sample {
+  var sample = Sample { fields: [], offsets: [], ties: [], size: 0 }, largest = 1
+  for i, sketch in sketches {
+    alignment = 1 << sketch.power
+    offset = sample.size.round_up(alignment) + max(sketch.skipped - 2, 0) * alignment
+    sample.fields.push(Field { name: "f{i}", size: sketch.size, alignment, offset })
+    sample.offsets.push(offset)
+    sample.ties.push(sketch.tie)
+    sample.size = offset + sketch.size
+    largest = max(largest, alignment)
+  }
+
+  sample.size = sample.size.round_up(largest) + sketches.size % 3 / 2 * largest
+  sample
+}
+
+pub fn Sample.is_pinned(self, i: Int) -> Bool { @ties[i] is :pinned | :joined_and_pinned }
+
+pub fn Sample.is_joined(self, i: Int) -> Bool { i > 0 and @ties[i] is :joined | :joined_and_pinned }
+
+pub fn Sample.record(self) -> Record {
+  var pinned = List<Str>(), groups = List<List<Str>>()
+  for i, field in @fields {
+    if @is_pinned(i) { pinned.push(field.name) }
+    if @is_joined(i) { groups.push([field.name, @fields[i - 1].name]) }
+  }
+
+  Record(@fields, pinned, groups, @size)
+}
+
+// Checks rules 1 and 2 of NOTES.md, a byte at a time.
+pub fn Sample.expect_legal(self, layout: Layout) {
+  var is_used = List.filled(layout.size(), false)
+  expect layout.size() >= @size
+  for i, field in @fields {
+    offset = layout.offset(field.name)
+    expect 0 <= offset and offset + field.size <= layout.size()
+    expect offset % field.alignment == 0 and layout.size() % field.alignment == 0
+    if @is_pinned(i) { expect offset == @offsets[i] }
+    if @is_joined(i) {
+      expect offset - layout.offset(@fields[i - 1].name) == @offsets[i] - @offsets[i - 1]
+    }
+
+    for at in offset..offset + field.size {
+      expect not is_used[at]
+      is_used[at] = true
+    }
+  }
+}
