@@ -26,12 +26,16 @@ pub fn Layout.size_of(self, name: Str) -> Int { @catalog.members[@position(name)
 
 // Returns a field's part of a record's bytes.
 pub fn Layout.read(self, bytes: [u8], name: Str) -> [u8] {
+  require bytes.size >= @size()
+
   (start, end) = @span(name)
   bytes[start..end]
 }
 
-// Replaces a field's part of a record's bytes. The value has to be as large as the field.
+// Replaces a field's part of a record's bytes.
 pub fn Layout.write(self, edit bytes: [u8], name: Str, value: [u8]) {
+  require bytes.size >= @size(), value.size == @size_of(name)
+
   (start, end) = @span(name)
   bytes[start..end].copy_from(value)
 }
