@@ -1,0 +1,71 @@
+// Changes to a layout in a user's terms, which name fields where an edit has numbers.
+
+import ./place { Edit, gap_at }
+import ./record { Record }
+
+// One difference from the original. The other fields slide along to make room, or to close up.
+// - A field in a group stands for its whole group.
+// - `move_before(field, other)` and `move_after` go by the other field's place in the original
+//   order, even if that field moves too. If a field is moved twice, the last move counts.
+// - A gap is in bytes, and is rounded up to keep things aligned.
+pub type Change =
+  | move_before(Text, Text)
+  | move_after(Text, Text)
+  | gap_before(Text, Size)
+  | gap_at_end(Size)
+
+Change is Shown {
+  fn text(self) -> Text {
+    match self {
+      :move_before(field, other) => "{field} moves before {other}"
+      :move_after(field, other) => "{field} moves after {other}"
+      :gap_before(field, bytes) => "a gap of {bytes.with_noun("byte", "bytes")} before {field}"
+      :gap_at_end(bytes) => "a gap of {bytes.with_noun("byte", "bytes")} at the end"
+    }
+  }
+}
+
+pub type ChangeError = unknown_field(Text) | pinned(Text) | too_large
+
+ChangeError is Shown {
+  fn text(self) -> Text {
+    match self {
+      :unknown_field(name) => "no field is called {name}"
+      :pinned(name) => "{name} is pinned, or in a group with a field that is"
+      :too_large => "the gaps add up to more than {max_gaps} bytes"
+    }
+  }
+}
+
+// This is far more than any memory holds, and keeps the offsets from overflowing.
+const max_gaps = 1 << 55
+
+internal fn to_edits(record: Record, changes: [Change]) -> List<Edit> fails ChangeError {
+  var edits = List<Edit>(), gaps = 0
+  for change in changes {
+    if change is :gap_before(_, bytes) | :gap_at_end(bytes) {
+      gaps += bytes
+      if gaps > max_gaps { fail :too_large }
+    }
+
+    edits.push(match change {
+      :move_before(field, other) => :move(free_block(record, field), block_of(record, other))
+      :move_after(field, other) => :move(free_block(record, field), block_of(record, other) + 1)
+      :gap_before(field, bytes) => gap_at(record, free_block(record, field), bytes)
+      :gap_at_end(bytes) => gap_at(record, record.blocks.size, bytes)
+    })
+  }
+
+  edits
+}
+
+fn block_of(record: Record, name: Str) -> Size fails ChangeError {
+  position = record.catalog.positions.get(name) else fail :unknown_field(name)
+  record.blocks.partition_point(block => block.last < position)
+}
+
+fn free_block(record: Record, name: Str) -> Size fails ChangeError {
+  block = block_of(record, name)
+  if record.blocks[block].is_pinned { fail :pinned(name) }
+  block
+}

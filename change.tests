@@ -1,0 +1,109 @@
+import ./fieldshuffle { original, rearranged }
+import ./samples { Sample, Sketch, numbers }
+
+fn header() -> Record {
+  fields = numbers([("magic", 4), ("kind", 2), ("low", 1), ("high", 1), ("sum", 4)])
+  Record(fields, pinned: ["magic"], groups: [["low", "high"]])
+}
+
+test "changes name fields, and a field stands for its group" {
+  expect rearranged(header(), []) == original(header())
+  expect "{rearranged(header(), [:move_after("high", "sum")])}"
+    == "magic@0 kind@4 sum@8 low@12 high@13 (16 bytes)"
+  expect "{rearranged(header(), [:move_before("sum", "high"), :gap_before("kind", 1)])}"
+    == "magic@0 kind@6 sum@8 low@12 high@13 (16 bytes)"
+}
+
+test "a change that can't be made is refused" {
+  expect rearranged(header(), [:move_after("magic", "sum")]) fails :pinned("magic")
+  expect rearranged(header(), [:gap_before("magic", 4)]) fails :pinned("magic")
+  expect rearranged(header(), [:move_before("sum", "knid")]) fails :unknown_field("knid")
+  expect rearranged(header(), [:gap_at_end(1 << 55), :gap_at_end(1)]) fails :too_large
+}
+
+// The plain version works on runs of fields, and tries each offset in turn.
+data Run { fields: List<Int>, is_pinned: Bool, gap: Int = 0 }
+
+fn runs_of(sample: Sample) -> List<Run> {
+  var runs = List<Run>()
+  for i in 0..sample.fields.size {
+    if not sample.is_joined(i) { runs.push(Run { fields: [], is_pinned: false }) }
+    edit run = runs[runs.size - 1]
+    run.fields.push(i)
+    if sample.is_pinned(i) { run.is_pinned = true }
+  }
+
+  runs
+}
+
+fn Run.start(self, sample: Sample) -> Int { sample.offsets[@fields[0]] }
+
+fn Run.size(self, sample: Sample) -> Int {
+  last = @fields[@fields.size - 1]
+  sample.offsets[last] + sample.fields[last].size - @start(sample)
+}
+
+// The first offset from `from` on where the run's fields are aligned, and it's clear of
+// `obstacles`.
+fn Run.first_spot(self, sample: Sample, from: Int, obstacles: [Run]) -> Int {
+  var at = from
+  loop {
+    shift = at - @start(sample)
+    is_aligned = @fields.all(i => (sample.offsets[i] + shift) % sample.fields[i].alignment == 0)
+    is_clear = obstacles.all(
+      other => at + @size(sample) <= other.start(sample)
+        or at >= other.start(sample) + other.size(sample)
+    )
+    if is_aligned and is_clear { return at }
+    at += 1
+  }
+}
+
+// Returns each field's offset, and then the record's size.
+fn plain_layout(sample: Sample, runs: [Run], order: [Int]) -> List<Int> {
+  var offsets = copy sample.offsets, end = 0
+  for r in order {
+    run = runs[r]
+    var start = run.start(sample)
+    if not run.is_pinned {
+      old_end = if r == 0 { 0 } else { runs[r - 1].start(sample) + runs[r - 1].size(sample) }
+      spare = start - run.first_spot(sample, old_end, [])
+      from = run.first_spot(sample, end, []) + spare + run.gap
+      start = run.first_spot(sample, from, runs.filter(other => other.is_pinned))
+    }
+
+    for i in run.fields { offsets[i] += start - run.start(sample) }
+    end = max(end, start + run.size(sample))
+  }
+
+  var size = max(end, sample.size)
+  while sample.fields.any(field => size % field.alignment != 0) { size += 1 }
+  offsets + [size]
+}
+
+// What happens to one run: the run that it moves after, if any, and its gap.
+data Fate { after: u8?, gap: u8 }
+
+test "layouts agree with the plain version" (sketches: List<Sketch>, fates: List<Fate>) {
+  sample = Sample(sketches)
+  var runs = runs_of(sample), changes = List<Change>()
+
+  // Each run has a pile, which starts with that run, and takes those that move after it.
+  var piles = List.filled_by(runs.size, r => List.filled(1, Int(r)))
+  for r, fate in fates.first_items(runs.size) {
+    if runs[r].is_pinned { continue }
+    name = "f{runs[r].fields[0]}"
+    runs[r].gap = fate.gap
+    changes.push(:gap_before(name, fate.gap))
+    if fate.after is some(pick) {
+      other = Int(pick) % runs.size
+      piles[r].retain(each => each != r)
+      piles[other].push(r)
+      changes.push(:move_after(name, "f{runs[other].fields[0]}"))
+    }
+  }
+
+  layout = rearranged(sample.record(), changes)
+  expect sample.fields.map(field => layout.offset(field.name)) + [layout.size()]
+    == plain_layout(sample, runs, piles.flat_map(pile => pile))
+}
