@@ -1,0 +1,37 @@
+// Makes the edits of a seeded arrangement.
+
+import random
+import ./place { Edit, gap_at, takes_gap }
+import ./record { Record, max_size }
+
+// The widest gap to leave, in bytes, before it's rounded up for alignment.
+pub type GapLimit = Int where 1 <= it <= max_size
+
+pub const default_max_gap = 16
+
+// Each index has its own stream of numbers, so an arrangement can be made again without those
+// before it. Users keep seeds, so a change to the order of these draws would break their records.
+internal fn shuffled_edits(record: Record, seed: Int, index: Int, max_gap: GapLimit) -> List<Edit> {
+  var rng = random.stream(seed, index), edits = List<Edit>()
+  slots = record.blocks.size + 1
+
+  // Some failures need most fields to stay put, so arrangements vary in how much they change.
+  move_quarters = rng.between(1, 4)
+  gap_quarters = rng.between(0, 4)
+
+  for index_of_block, block in record.blocks {
+    if not block.is_pinned and rng.below(4) < move_quarters {
+      edits.push(:move(index_of_block, rng.below(slots)))
+    }
+  }
+
+  rng.shuffle(edit edits)  // This decides the order of the blocks that share a slot.
+
+  for slot in 0..slots {
+    if takes_gap(record, slot) and rng.below(4) < gap_quarters {
+      edits.push(gap_at(record, slot, rng.between(1, max_gap)))
+    }
+  }
+
+  edits
+}

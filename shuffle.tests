@@ -1,0 +1,59 @@
+import ./fieldshuffle { shuffled }
+import ./record { Field }
+import ./samples { Sample, Sketch, numbers }
+
+const names: List<Text> = ["a", "b", "c", "d"]
+
+fn four_fields() -> Record { Record(numbers([("a", 1), ("b", 4), ("c", 2), ("d", 8)])) }
+
+test "every arrangement is legal" (sketches: List<Sketch>, seed: Int, index: Int, gap: u8) {
+  sample = Sample(sketches)
+  sample.expect_legal(shuffled(sample.record(), seed, index, Int(gap) + 1))
+}
+
+test "the same seed gives the same arrangements" (sketches: List<Sketch>, seed: Int, index: Int) {
+  first = shuffled(Sample(sketches).record(), seed, index)
+  _ = shuffled(Sample(sketches).record(), 1, 1)
+  expect shuffled(Sample(sketches).record(), seed, index) == first
+}
+
+test "a seed's arrangements don't change from one version to the next" {
+  expect [0, 1, 2].map(index => "{shuffled(four_fields(), 7, index)}") == [
+    "a@2 b@4 c@18 d@24 (32 bytes)",
+    "a@0 d@24 c@32 b@36 (40 bytes)",
+    "c@0 b@4 a@12 d@16 (32 bytes)",
+  ]
+}
+
+test "another seed gives other arrangements" {
+  record = four_fields()
+  expect List.filled_by(100, i => i).count(i => shuffled(record, 1, i) == shuffled(record, 2, i))
+    < 10
+}
+
+test "every order of four fields comes up" {
+  record = four_fields()
+  var orders = Set<Text>()
+  for index in 0..500 {
+    layout = shuffled(record, 1, index)
+    orders.add(names.sorted_by(name => layout.offset(name)).join(""))
+  }
+
+  expect orders.size == 24
+}
+
+test "every gap up to the limit comes up, and no wider one" {
+  record = Record(numbers([("a", 1)]))
+  offsets = List.filled_by(200, index => shuffled(record, 1, index, max_gap: 5).offset("a"))
+  expect Set.of(offsets) == Set.of([0, 1, 2, 3, 4, 5])
+}
+
+test "a field can move into a hole before a pinned one" {
+  fields = [
+    Field { name: "pin", size: 4, alignment: 4, offset: 4 },
+    Field { name: "a", size: 4, alignment: 4 },
+  ]
+
+  record = Record(fields, pinned: ["pin"])
+  expect List.filled_by(50, index => shuffled(record, 1, index).offset("a")).has(0)
+}
