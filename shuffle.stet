@@ -19,9 +19,11 @@ internal fn shuffled_edits(record: Record, seed: Int, index: Int, max_gap: GapLi
   move_quarters = rng.between(1, 4)
   gap_quarters = rng.between(0, 4)
 
-  for index_of_block, block in record.blocks {
-    if not block.is_pinned and rng.below(4) < move_quarters {
-      edits.push(:move(index_of_block, rng.below(slots)))
+  for from, block in record.blocks {
+    if slots > 2 and not block.is_pinned and rng.below(4) < move_quarters {
+      // The slots on either side of a block are left out, since it's already there.
+      slot = rng.below(slots - 2)
+      edits.push(:move(from, if slot < from { slot } else { slot + 2 }))
     }
   }
 

@@ -20,8 +20,8 @@ test "the same seed gives the same arrangements" (sketches: List<Sketch>, seed: 
 test "a seed's arrangements don't change from one version to the next" {
   expect [0, 1, 2].map(index => "{shuffled(four_fields(), 7, index)}") == [
     "a@2 b@4 c@18 d@24 (32 bytes)",
-    "a@0 d@24 c@32 b@36 (40 bytes)",
-    "c@0 b@4 a@12 d@16 (32 bytes)",
+    "c@0 d@24 a@32 b@36 (40 bytes)",
+    "c@0 a@6 d@8 b@16 (32 bytes)",
   ]
 }
 
