@@ -59,6 +59,25 @@ internal fn to_edits(record: Record, changes: [Change]) -> List<Edit> fails Chan
   edits
 }
 
+internal fn to_change(record: Record, change: Edit) -> Change {
+  match change {
+    :move(block, slot) if slot > block => {
+      :move_after(first_name(record, block), last_name(record, slot - 1))
+    }
+    :move(block, slot) => :move_before(first_name(record, block), first_name(record, slot))
+    :gap(slot, bytes) if slot == record.blocks.size => :gap_at_end(bytes)
+    :gap(slot, bytes) => :gap_before(first_name(record, slot), bytes)
+  }
+}
+
+fn first_name(record: Record, block: Size) -> Str {
+  record.catalog.members[record.blocks[block].first].name
+}
+
+fn last_name(record: Record, block: Size) -> Str {
+  record.catalog.members[record.blocks[block].last].name
+}
+
 fn block_of(record: Record, name: Str) -> Size fails ChangeError {
   position = record.catalog.positions.get(name) else fail :unknown_field(name)
   record.blocks.partition_point(block => block.last < position)

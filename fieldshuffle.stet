@@ -7,6 +7,7 @@ import ./change { to_edits }
 import ./layout { original_placement }
 import ./place { place }
 import ./record
+import ./search { find }
 import ./shuffle { default_max_gap, shuffled_edits }
 
 pub type Field = record.Field
@@ -16,6 +17,25 @@ pub type Layout = layout.Layout
 pub type Change = change.Change
 pub type ChangeError = change.ChangeError
 pub type GapLimit = shuffle.GapLimit
+pub type Finding = search.Finding
+pub type TestError = search.TestError
+
+// A search that tried nothing would look like one that found nothing.
+pub type Tries = Int where it >= 1
+
+// Runs `test` on the original layout, and then on a seed's arrangements. The test returns true if
+// it passes. Returns none if it always does, and otherwise narrows down the first failure.
+//
+// If `test` fails with an error of its own, that ends the search, and is passed on.
+pub fn explore<E>(
+  record: Record,
+  seed: Int,
+  tries: Tries = 100,
+  max_gap: GapLimit = default_max_gap,
+  test: fn(Layout) -> Bool fails E,
+) -> Finding? fails E | TestError {
+  find(record, seed, tries, max_gap, test)
+}
 
 // Returns the layout that the record was described with.
 pub fn original(record: Record) -> Layout { Layout(record, original_placement(record)) }

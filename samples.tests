@@ -8,6 +8,11 @@ pub fn numbers(fields: [(Str, Int)]) -> List<Field> {
   fields.map(((name, size)) => Field { name, size, alignment: size })
 }
 
+// A record of `count` four-byte fields, called f0, f1 and so on.
+pub fn words(count: Size) -> Record {
+  Record(List.filled_by(count, i => Field { name: "f{i}", size: 4, alignment: 4 }))
+}
+
 pub type Small = Int where 0 <= it <= 9
 pub type Power = Int where 0 <= it <= 4
 pub type Tie = free | also_free | joined | pinned | joined_and_pinned

@@ -1,0 +1,82 @@
+// Looks for an arrangement that fails a test, and narrows it down.
+
+import ./change { Change, to_change }
+import ./layout { Layout }
+import ./narrow { bisect, prune, without }
+import ./place { Edit, place }
+import ./record { Record }
+import ./shuffle { GapLimit, shuffled_edits }
+import ./trials { Trials }
+
+pub data Finding {
+  // The first arrangement that failed is `shuffled(record, seed, index, max_gap)`.
+  seed: Int,
+  index: Int,
+  // What's left of it after narrowing. This fails the test, and equals
+  // `rearranged(record, changes)`.
+  example: Layout,
+  // The test passes if any one of these is left out.
+  changes: List<Change>,
+  // How many times the test ran in all.
+  runs: Int,
+}
+
+// Why a test's failure can't be blamed on an arrangement.
+pub type TestError = original_fails | unrepeatable
+
+TestError is Shown {
+  fn text(self) -> Text {
+    match self {
+      :original_fails => "the test fails on the original layout"
+      :unrepeatable => "the test both passed and failed on the same layout"
+    }
+  }
+}
+
+internal fn find<E>(
+  record: Record,
+  seed: Int,
+  tries: Int,
+  max_gap: GapLimit,
+  test: fn(Layout) -> Bool fails E,
+) -> Finding? fails E | TestError {
+  var trials = Trials(record)
+  if not trials.passes([], test) { fail TestError.original_fails }
+
+  for index in 0..tries {
+    // These verdicts aren't kept, so that a long search takes no more memory than a short one.
+    edits = shuffled_edits(record, seed, index, max_gap)
+    if trials.run(place(record, edits), test) { continue }
+
+    narrowed = narrow(edit trials, edits, test)
+    return Finding {
+      seed,
+      index,
+      example: Layout(record, place(record, narrowed)),
+      changes: narrowed.map(each => to_change(record, each)),
+      runs: trials.runs,
+    }
+  }
+
+  none
+}
+
+fn narrow<E>(edit trials: Trials, edits: [Edit], test: fn(Layout) -> Bool fails E) -> List<Edit>
+    fails E | TestError {
+  if trials.passes(edits, test) { fail TestError.unrepeatable }
+  culprits = bisect(edit trials, edits, test)
+  narrowed = prune(edit trials, culprits, test)
+  if not repeats(edit trials, narrowed, test) { fail TestError.unrepeatable }
+  narrowed
+}
+
+// Runs the example and each undoing afresh, since a flaky test may have led the narrowing astray.
+fn repeats<E>(edit trials: Trials, edits: [Edit], test: fn(Layout) -> Bool fails E) -> Bool
+    fails E {
+  if trials.run(place(trials.record, edits), test) { return false }
+  for index in 0..edits.size {
+    if not trials.run(place(trials.record, without(edits, index)), test) { return false }
+  }
+
+  true
+}

@@ -1,0 +1,110 @@
+import random
+import ./fieldshuffle { explore, original, rearranged, shuffled }
+import ./samples { Sample, Sketch, words }
+
+fn touch(layout: Layout, first: Str, second: Str) -> Bool {
+  layout.offset(first) + layout.size_of(first) == layout.offset(second)
+}
+
+// Checks rules 4 and 5 of NOTES.md, as a user could.
+fn expect_minimal(record: Record, finding: Finding, test: fn(Layout) -> Bool) {
+  expect not test(finding.example) and rearranged(record, finding.changes) == finding.example
+  for index in 0..finding.changes.size {
+    var fewer = copy finding.changes
+    _ = fewer.remove(index)
+    expect test(rearranged(record, fewer))
+  }
+}
+
+test "a test that assumes nothing gets the original, and then the seed's arrangements" {
+  record = words(5)
+  var seen = List<Layout>()
+  finding = explore(record, 9, tries: 3, max_gap: 40, test: layout => {
+    seen.push(layout)
+    true
+  })
+
+  expect finding is none
+  expect seen == [original(record)] + [0, 1, 2].map(index => shuffled(record, 9, index, 40))
+}
+
+test "a failure is narrowed down to one change" {
+  record = words(12)
+  seed = each(0..20)
+  var runs = 0
+  finding = try explore(record, seed, test: layout => {
+    runs += 1
+    touch(layout, "f3", "f4")
+  })
+
+  expect finding.changes.size == 1 and finding.runs == runs and finding.seed == seed
+  expect not touch(shuffled(record, seed, finding.index), "f3", "f4")
+  expect_minimal(record, finding, layout => touch(layout, "f3", "f4"))
+}
+
+test "a failure that takes two changes keeps both" {
+  record = words(12)
+  finding = try explore(record, each(0..20), test: layout => {
+    touch(layout, "f1", "f2") or touch(layout, "f8", "f9")
+  })
+
+  expect_minimal(record, finding, layout => touch(layout, "f1", "f2") or touch(layout, "f8", "f9"))
+  expect finding.changes.size <= 2
+}
+
+// A test with no logic to it, which fails on a share of all layouts, but not on the original.
+fn is_lucky(layout: Layout, record: Record, salt: u8, tenths: Int) -> Bool {
+  var hash = u64(salt)
+  for byte in "{layout}".bytes { hash = hash *% 31 +% u64(byte) }
+  var rng = random.new(hash)
+  layout == original(record) or rng.below(10) >= tenths
+}
+
+test "whatever the test, the example is minimal, and only legal layouts are tried" (
+  sketches: List<Sketch>,
+  seed: Int,
+  salt: u8,
+) {
+  sample = Sample(sketches)
+  record = sample.record()
+  tenths = Int(salt) % 10 + 1
+  finding = explore(record, seed, test: layout => {
+    sample.expect_legal(layout)
+    is_lucky(layout, record, salt, tenths)
+  }) else return
+
+  expect_minimal(record, finding, layout => is_lucky(layout, record, salt, tenths))
+  expect explore(record, seed, test: layout => is_lucky(layout, record, salt, tenths)) == finding
+}
+
+test "narrowing among 1,000 fields takes few runs" {
+  record = words(1000)
+  seed = each(0..5)
+  neighbors = try explore(record, seed, test: layout => touch(layout, "f700", "f701"))
+  expect neighbors.runs - neighbors.index <= 25
+  order = try explore(record, seed, test: layout => layout.offset("f200") < layout.offset("f800"))
+  expect order.runs - order.index <= 50
+}
+
+test "a test that fails on the original is refused" {
+  expect explore(words(3), 1, test: _ => false) fails TestError.original_fails
+}
+
+test "a test that fails just once, or never recovers, isn't blamed on a layout" {
+  var runs = 0
+  turn = each(2..6)
+  recovers = each(true, false)
+  expect explore(words(8), 1, test: _ => {
+    runs += 1
+    runs < turn or (recovers and runs > turn)
+  }) fails TestError.unrepeatable
+}
+
+data DiskFull {}
+
+test "a test's own error ends the search" {
+  expect explore(words(3), 1, test: layout => {
+    if layout.size() > 12 { fail DiskFull {} }
+    true
+  }) fails DiskFull {}
+}

@@ -1,0 +1,34 @@
+// Runs the user's test, and remembers its verdicts, so that narrowing never pays for one twice.
+
+import ./layout { Layout, Placement }
+import ./place { Edit, place }
+import ./record { Record }
+
+internal type Trials {
+  internal readonly record: read Record,
+  // Whether the test passed, for each placement that `passes` has tried.
+  internal readonly verdicts: Map<Placement, Bool> = Map(),
+  internal readonly runs: Int = 0,
+}
+
+internal fn Trials.new(record: Record) -> Trials { Trials { record } }
+
+// Runs the test, even if its verdict is known, and doesn't keep the verdict.
+internal fn Trials.run<E>(
+  edit self,
+  take placement: Placement,
+  test: fn(Layout) -> Bool fails E,
+) -> Bool fails E {
+  @runs += 1
+  test(Layout(@record, placement))
+}
+
+// Whether the test passes with these edits. It only runs if their placement is new.
+internal fn Trials.passes<E>(edit self, edits: [Edit], test: fn(Layout) -> Bool fails E) -> Bool
+    fails E {
+  placement = place(@record, edits)
+  if @verdicts.get(placement) is some(passed) { return passed }
+  passed = @run(placement, test)
+  @verdicts[placement] = passed
+  passed
+}
