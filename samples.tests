@@ -13,6 +13,10 @@ pub fn words(count: Size) -> Record {
   Record(List.filled_by(count, i => Field { name: "f{i}", size: 4, alignment: 4 }))
 }
 
+pub fn touch(layout: Layout, first: Str, second: Str) -> Bool {
+  layout.offset(first) + layout.size_of(first) == layout.offset(second)
+}
+
 pub type Small = Int where 0 <= it <= 9
 pub type Power = Int where 0 <= it <= 4
 pub type Tie = free | also_free | joined | pinned | joined_and_pinned

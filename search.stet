@@ -6,6 +6,7 @@ import ./narrow { bisect, prune, without }
 import ./place { Edit, place }
 import ./record { Record }
 import ./shuffle { GapLimit, shuffled_edits }
+import ./simplify { as_gaps, simplify }
 import ./trials { Trials }
 
 pub data Finding {
@@ -64,8 +65,13 @@ internal fn find<E>(
 fn narrow<E>(edit trials: Trials, edits: [Edit], test: fn(Layout) -> Bool fails E) -> List<Edit>
     fails E | TestError {
   if trials.passes(edits, test) { fail TestError.unrepeatable }
-  culprits = bisect(edit trials, edits, test)
-  narrowed = prune(edit trials, culprits, test)
+
+  // If the failure doesn't need the new order, undo all of the moves at once.
+  gaps = as_gaps(trials.record, place(trials.record, edits))
+  var narrowed = bisect(edit trials, if trials.passes(gaps, test) { edits } else { gaps }, test)
+  narrowed = prune(edit trials, narrowed, test)
+  narrowed = simplify(edit trials, narrowed, test)
+  narrowed = prune(edit trials, narrowed, test)
   if not repeats(edit trials, narrowed, test) { fail TestError.unrepeatable }
   narrowed
 }

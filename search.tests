@@ -1,10 +1,6 @@
 import random
 import ./fieldshuffle { explore, original, rearranged, shuffled }
-import ./samples { Sample, Sketch, words }
-
-fn touch(layout: Layout, first: Str, second: Str) -> Bool {
-  layout.offset(first) + layout.size_of(first) == layout.offset(second)
-}
+import ./samples { Sample, Sketch, touch, words }
 
 // Checks rules 4 and 5 of NOTES.md, as a user could.
 fn expect_minimal(record: Record, finding: Finding, test: fn(Layout) -> Bool) {
@@ -49,7 +45,7 @@ test "a failure that takes two changes keeps both" {
   })
 
   expect_minimal(record, finding, layout => touch(layout, "f1", "f2") or touch(layout, "f8", "f9"))
-  expect finding.changes.size <= 2
+  expect finding.changes == [:gap_before("f9", 4), :gap_before("f2", 4)]
 }
 
 // A test with no logic to it, which fails on a share of all layouts, but not on the original.
