@@ -62,20 +62,13 @@ internal fn to_edits(record: Record, changes: [Change]) -> List<Edit> fails Chan
 internal fn to_change(record: Record, change: Edit) -> Change {
   match change {
     :move(block, slot) if slot > block => {
-      :move_after(first_name(record, block), last_name(record, slot - 1))
+      :move_after(record.first_member(block).name, record.last_member(slot - 1).name)
     }
-    :move(block, slot) => :move_before(first_name(record, block), first_name(record, slot))
+    :move(block, slot) =>
+      :move_before(record.first_member(block).name, record.first_member(slot).name)
     :gap(slot, bytes) if slot == record.blocks.size => :gap_at_end(bytes)
-    :gap(slot, bytes) => :gap_before(first_name(record, slot), bytes)
+    :gap(slot, bytes) => :gap_before(record.first_member(slot).name, bytes)
   }
-}
-
-fn first_name(record: Record, block: Size) -> Str {
-  record.catalog.members[record.blocks[block].first].name
-}
-
-fn last_name(record: Record, block: Size) -> Str {
-  record.catalog.members[record.blocks[block].last].name
 }
 
 fn block_of(record: Record, name: Str) -> Size fails ChangeError {

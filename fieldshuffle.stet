@@ -3,6 +3,7 @@
 
 pub module
 
+import ./assumption
 import ./change { to_edits }
 import ./layout { original_placement }
 import ./place { place }
@@ -18,6 +19,7 @@ pub type Change = change.Change
 pub type ChangeError = change.ChangeError
 pub type GapLimit = shuffle.GapLimit
 pub type Finding = search.Finding
+pub type Assumption = assumption.Assumption
 pub type TestError = search.TestError
 
 // A search that tried nothing would look like one that found nothing.

@@ -20,6 +20,12 @@ internal fn takes_gap(record: Record, slot: Size) -> Bool {
   slot == record.blocks.size or not record.blocks[slot].is_pinned
 }
 
+// How far a block is from where it was.
+internal fn shift_of(record: Record, placement: Placement, index: Size) -> Int {
+  block = record.blocks[index]
+  placement.offsets[block.first] - block.start
+}
+
 internal fn place(record: Record, edits: [Edit]) -> Placement {
   var gaps = List.filled(record.blocks.size + 1, 0)
   for change in edits {

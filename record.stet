@@ -120,6 +120,14 @@ pub fn Record.new(
   }
 }
 
+internal fn Record.first_member(self, block: Size) -> read Member {
+  @catalog.members[@blocks[block].first]
+}
+
+internal fn Record.last_member(self, block: Size) -> read Member {
+  @catalog.members[@blocks[block].last]
+}
+
 fn lay_out(fields: [Field]) -> List<Member> fails DescriptionError {
   var members = List<Member>(), end = 0
   for field in fields {

@@ -1,5 +1,7 @@
 // Looks for an arrangement that fails a test, and narrows it down.
 
+import ./assumption { Assumption }
+import ./blame { blame }
 import ./change { Change, to_change }
 import ./layout { Layout }
 import ./narrow { bisect, prune, without }
@@ -18,6 +20,8 @@ pub data Finding {
   example: Layout,
   // The test passes if any one of these is left out.
   changes: List<Change>,
+  // The likeliest assumption behind each of those changes, in the same order.
+  assumptions: List<Assumption>,
   // How many times the test ran in all.
   runs: Int,
 }
@@ -50,11 +54,13 @@ internal fn find<E>(
     if trials.run(place(record, edits), test) { continue }
 
     narrowed = narrow(edit trials, edits, test)
+    facts = blame(edit trials, narrowed, test)
     return Finding {
       seed,
       index,
       example: Layout(record, place(record, narrowed)),
       changes: narrowed.map(each => to_change(record, each)),
+      assumptions: facts.map(fact => fact.named(record)),
       runs: trials.runs,
     }
   }

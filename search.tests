@@ -4,6 +4,7 @@ import ./samples { Sample, Sketch, touch, words }
 
 // Checks rules 4 and 5 of NOTES.md, as a user could.
 fn expect_minimal(record: Record, finding: Finding, test: fn(Layout) -> Bool) {
+  expect finding.assumptions.size == finding.changes.size
   expect not test(finding.example) and rearranged(record, finding.changes) == finding.example
   for index in 0..finding.changes.size {
     var fewer = copy finding.changes

@@ -2,7 +2,7 @@
 // that matter, and not at a bystander that happened to land between them.
 
 import ./layout { Layout, Placement }
-import ./place { Edit, gap_at, takes_gap }
+import ./place { Edit, gap_at, shift_of, takes_gap }
 import ./record { Record }
 import ./trials { Trials }
 
@@ -22,8 +22,8 @@ internal fn as_gaps(record: Record, placement: Placement) -> List<Edit> {
 // How far a block has moved. The record's start and end count as blocks on either side of the rest.
 fn shift_at(record: Record, placement: Placement, index: Int) -> Int {
   if index < 0 { return 0 }
-  block = record.blocks.get(index) else return placement.size - record.size
-  placement.offsets[block.first] - block.start
+  if index == record.blocks.size { return placement.size - record.size }
+  shift_of(record, placement, index)
 }
 
 // Given edits that fail, returns milder ones that fail too.

@@ -1,0 +1,82 @@
+// The things that a test may take for granted about a layout. Each is true of the original.
+
+import ./layout { Placement }
+import ./place { shift_of }
+import ./record { Member, Record }
+
+// `distance` is from the start of the first field to the start of the second. If they touch, it's
+// reported as `adjacent`.
+pub type Assumption =
+  | adjacent(Text, Text)
+  | distance(Text, Text, Int)
+  | order(Text, Text)
+  | offset(Text, Int)
+  | size(Int)
+
+Assumption is Shown {
+  fn text(self) -> Text {
+    match self {
+      :adjacent(first, second) => "{second} directly follows {first}"
+      :distance(first, second, bytes) => {
+        "{second} starts {bytes.with_noun("byte", "bytes")} after the start of {first}"
+      }
+      :order(first, second) => "{first} comes before {second}"
+      :offset(field, at) => "{field} is at offset {at}"
+      :size(bytes) => "the record's size is {bytes.with_noun("byte", "bytes")}"
+    }
+  }
+}
+
+// An assumption about blocks, by their positions. A group's fields move together, so no test could
+// tell a fact about one of them from the same fact about another.
+internal type Fact = distance(Size, Size) | order(Size, Size) | offset(Size) | size
+
+internal inline fn Fact.holds(self, record: Record, placement: Placement) -> Bool {
+  match self {
+    :distance(a, b) => shift_of(record, placement, a) == shift_of(record, placement, b)
+    :order(a, b) => {
+      record.blocks[a].end() + shift_of(record, placement, a)
+        <= record.blocks[b].start + shift_of(record, placement, b)
+    }
+    :offset(a) => shift_of(record, placement, a) == 0
+    :size => placement.size == record.size
+  }
+}
+
+internal fn Fact.blocks(self) -> List<Size> {
+  match self {
+    :distance(a, b) | :order(a, b) => [a, b]
+    :offset(a) => [a]
+    :size => []
+  }
+}
+
+internal fn Fact.named(self, record: Record) -> Assumption {
+  match self {
+    :distance(a, b) => spacing(record.last_member(a), record.first_member(b))
+    :order(a, b) => :order(record.last_member(a).name, record.first_member(b).name)
+    :offset(a) => :offset(record.first_member(a).name, record.blocks[a].start)
+    :size => :size(record.size)
+  }
+}
+
+fn spacing(first: Member, second: Member) -> Assumption {
+  if first.end() == second.offset { return :adjacent(first.name, second.name) }
+  :distance(first.name, second.name, second.offset - first.offset)
+}
+
+// Visits every fact about a record, the simplest first.
+internal inline fn each_fact(record: Record, visit: fn(Fact)) {
+  blocks = record.blocks
+  visit(:size)
+  for a in 0..blocks.size { visit(:offset(a)) }
+  for apart in 1..blocks.size {
+    for a in 0..blocks.size - apart {
+      b = a + apart
+      visit(:order(a, b))
+
+      // A distance from a pinned block says the same as an offset.
+      if not blocks[a].is_pinned and not blocks[b].is_pinned { visit(:distance(a, b)) }
+    }
+  }
+}

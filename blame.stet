@@ -1,0 +1,132 @@
+// Works out which assumption is likely to be behind each edit of a narrowed example. The suspects
+// are the facts that the example breaks, and the evidence is every verdict that narrowing got.
+
+import ./assumption { Fact, each_fact }
+import ./layout { Layout }
+import ./narrow { without }
+import ./place { Edit, gap_at, place, takes_gap }
+import ./record { Record }
+import ./simplify { as_gaps, push_along }
+import ./trials { Trials }
+
+// Returns a fact for each edit.
+internal fn blame<E>(
+  edit trials: Trials,
+  edits: [Edit],
+  test: fn(Layout) -> Bool fails E,
+) -> List<Fact> fails E {
+  gather_evidence(edit trials, edits, test)
+  likeliest(trials, edits).map(tied => break_tie(edit trials, tied, test))
+}
+
+// One edit breaks many facts at once. A few more runs clear most of them.
+fn gather_evidence<E>(edit trials: Trials, edits: [Edit], test: fn(Layout) -> Bool fails E)
+    fails E {
+  record = trials.record
+  if edits.any(change => change is :move(_, _)) {
+    _ = trials.passes(as_gaps(record, place(record, edits)), test)
+  }
+
+  // How early a gap can come and still fail shows what the field after it is measured from. These
+  // gaps are wide enough to carry everything past the pinned fields, which would otherwise part
+  // them.
+  for index, change in edits {
+    :gap(slot, _) = change else continue
+    var earlier = List<Edit>()
+    for to in reverse 0..slot {
+      if takes_gap(record, to) {
+        earlier.push(gap_at(record, to, max(record.size, record.alignment)))
+      }
+    }
+
+    _ = push_along(edit trials, edits, index, earlier, test)
+  }
+}
+
+// How much speaks against a fact: the passes that broke it, and then the failures that didn't. A
+// pass all but clears a fact, while a failure may have had another cause, so passes are compared
+// first.
+fn doubt(trials: Trials, fact: Fact) -> (Int, Int) {
+  var passes = 0, failures = 0
+  for placement, passed in trials.verdicts {
+    holds = fact.holds(trials.record, placement)
+    passes += Int(passed and not holds)
+    failures += Int(holds and not passed)
+  }
+
+  (passes, failures)
+}
+
+// The facts that share the lowest rank so far.
+type Lead { facts: List<Fact> = [], rank: (Bool, Int, Int) = (false, 0, 0) }
+
+fn Lead.offer(edit self, fact: Fact, rank: (Bool, Int, Int)) {
+  if @facts.is_empty() or rank < @rank {
+    @facts.clear()
+    @rank = rank
+  }
+
+  if rank == @rank { @facts.push(fact) }
+}
+
+// Returns the least doubted suspects for each edit, preferring those that undoing it restores.
+// There is always one, since an example differs from the original in an offset or in its size.
+fn likeliest(trials: Trials, edits: [Edit]) -> List<List<Fact>> {
+  record = trials.record
+  example = place(record, edits)
+  undone = List.filled_by(edits.size, index => place(record, without(edits, index)))
+  var leads = List.filled(edits.size, Lead {})
+  each_fact(record, fact => {
+    if fact.holds(record, example) { return }
+    (passes, failures) = doubt(trials, fact)
+    for index, placement in undone {
+      leads[index].offer(fact, (not fact.holds(record, placement), passes, failures))
+    }
+  })
+
+  leads.map(lead => lead.facts)
+}
+
+// Settles each tie by running a layout that breaks just one of the two facts. If none is found, the
+// simpler fact wins.
+fn break_tie<E>(edit trials: Trials, tied: [Fact], test: fn(Layout) -> Bool fails E) -> Fact
+    fails E {
+  var leader = tied[0]
+  for rival in tied[1..] {
+    is_tied = doubt(trials, rival) == doubt(trials, leader)
+    if is_tied and separating_edit(trials.record, leader, rival) is some(probe) {
+      _ = trials.passes([probe], test)
+    }
+
+    if doubt(trials, rival) < doubt(trials, leader) { leader = rival }
+  }
+
+  leader
+}
+
+fn separating_edit(record: Record, one: Fact, other: Fact) -> Edit? {
+  for probe in probes(record, one.blocks() + other.blocks()) {
+    placement = place(record, [probe])
+    if one.holds(record, placement) != other.holds(record, placement) { return probe }
+  }
+
+  none
+}
+
+// Edits that nudge one of these blocks, send it to either end, or push it just past another of
+// them.
+fn probes(record: Record, involved: [Size]) -> List<Edit> {
+  var edits = List<Edit>()
+  for index in involved {
+    block = record.blocks[index]
+    if block.is_pinned { continue }
+    edits.extend([gap_at(record, index, 1), :move(index, 0), :move(index, record.blocks.size)])
+    for later in involved {
+      if later > index {
+        edits.push(gap_at(record, index, record.blocks[later].end() - block.start))
+      }
+    }
+  }
+
+  edits
+}

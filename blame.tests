@@ -1,0 +1,92 @@
+import random
+import ./assumption { Assumption }
+import ./fieldshuffle { explore, original, shuffled }
+import ./record { Field }
+import ./samples { numbers, words }
+
+// What each assumption means, in the terms of a user's test.
+fn is_kept(assumption: Assumption, layout: Layout) -> Bool {
+  match assumption {
+    :adjacent(a, b) => layout.offset(a) + layout.size_of(a) == layout.offset(b)
+    :distance(a, b, bytes) => layout.offset(a) + bytes == layout.offset(b)
+    :order(a, b) => layout.offset(a) + layout.size_of(a) <= layout.offset(b)
+    :offset(a, at) => layout.offset(a) == at
+    :size(bytes) => layout.size() == bytes
+  }
+}
+
+fn blamed(record: Record, seed: Int, test: fn(Layout) -> Bool) -> List<Assumption> {
+  finding = explore(record, seed, test: test) else panic("no arrangement failed")
+  finding.assumptions
+}
+
+const every_kind: List<Assumption> = [
+  :adjacent("f3", "f4"),
+  :distance("f2", "f9", 28),
+  :order("f3", "f8"),
+  :order("f0", "f1"),
+  :offset("f0", 0),
+  :offset("f7", 28),
+  :size(48),
+]
+
+test "each kind of assumption is named" {
+  planted = each(every_kind)
+  expect blamed(words(12), each(0..10), layout => is_kept(planted, layout)) == [planted]
+}
+
+test "of several assumptions, a real one is named" {
+  planted: List<Assumption> = [:adjacent("f1", "f2"), :adjacent("f5", "f6"), :order("f8", "f11")]
+  found = blamed(words(12), each(0..30), layout => planted.all(one => is_kept(one, layout)))
+  expect found.size == 1 and planted.has(found[0])
+}
+
+test "if either of two assumptions is enough, both are named" {
+  planted: List<Assumption> = [:adjacent("f8", "f9"), :adjacent("f1", "f2")]
+  expect blamed(words(12), each(0..30), layout => planted.any(one => is_kept(one, layout)))
+    == planted
+}
+
+test "coming before a pinned field isn't mistaken for a fixed offset" {
+  record = Record(numbers([("a", 4), ("b", 4), ("pin", 4), ("c", 4)]), pinned: ["pin"])
+  planted = each(Assumption.order("b", "pin"), :offset("b", 4), :adjacent("a", "b"))
+  expect blamed(record, each(0..10), layout => is_kept(planted, layout)) == [planted]
+}
+
+// Returns from 3 to 14 fields of mixed sizes, some of which are pinned or in groups.
+fn random_record(edit rng: random.Rng) -> (Record, Int) {
+  fields = List.filled_by(rng.between(3, 14), i => {
+    alignment = 1 << rng.below(4)
+    Field { name: "f{i}", size: alignment * rng.between(1, 2), alignment }
+  })
+
+  var pinned = List<Str>(), groups = List<List<Str>>()
+  for i, field in fields {
+    if rng.below(8) == 0 { pinned.push(field.name) }
+    if i > 0 and rng.below(6) == 0 { groups.push([fields[i - 1].name, field.name]) }
+  }
+
+  (Record(fields, pinned, groups), fields.size)
+}
+
+test "on random records, what's named means the same as what was assumed" {
+  seed = each(0..100)
+  var rng = random.new(seed)
+  (record, count) = random_record(edit rng)
+  first = rng.below(count - 1)
+  (a, b) = ("f{first}", "f{rng.between(first + 1, count - 1)}")
+  at = original(record).offset(b)
+  planted = each(
+    Assumption.distance(a, b, at - original(record).offset(a)),
+    :order(a, b),
+    :offset(b, at),
+    :size(record.size),
+  )
+
+  layouts = List.filled_by(50, index => shuffled(record, seed, index))
+  finding = explore(record, seed, tries: 50, test: layout => is_kept(planted, layout))
+  expect (finding is none) == layouts.all(layout => is_kept(planted, layout))
+  for named in finding?.assumptions else [] {
+    expect layouts.all(layout => is_kept(named, layout) == is_kept(planted, layout))
+  }
+}
