@@ -37,7 +37,21 @@ internal fn simplify<E>(
     simpler = push_along(edit trials, simpler, index, milder(trials.record, simpler[index]), test)
   }
 
-  simpler
+  join_gaps(simpler)
+}
+
+// Gaps can slide into the same slot, where they read better as one. The placement stays the same.
+fn join_gaps(edits: [Edit]) -> List<Edit> {
+  var joined = List<Edit>(), widths = Map<Size, Int>()
+  for change in edits {
+    match change {
+      :move(_, _) => joined.push(change)
+      :gap(slot, bytes) => widths.get_or_insert(slot, 0) += bytes
+    }
+  }
+
+  for slot, bytes in widths { joined.push(:gap(slot, bytes)) }
+  joined
 }
 
 // Two blocks can pass each other by meeting halfway. This tries having one go the whole way alone.

@@ -23,3 +23,8 @@ test "a fixed order comes down to one field that just passes the other" {
   found = changes(each(0..30), layout => layout.offset("f3") < layout.offset("f8"))
   expect found == [:move_after("f3", "f8")] or found == [:move_before("f8", "f3")]
 }
+
+test "gaps that only fail together come down to one wide gap" {
+  found = changes(each(0..30), layout => layout.size() < 60)
+  expect found is [:gap_at_end(bytes)] and bytes >= 12
+}
