@@ -26,6 +26,17 @@ pub data Finding {
   runs: Int,
 }
 
+Finding is Shown {
+  fn text(self) -> Text {
+    var text = "Arrangement {@index} of seed {@seed} fails. After {@runs} runs, it comes down to:"
+    for index, change in @changes {
+      text.add("\n- {change}, so the code may assume that {@assumptions[index]}")
+    }
+
+    text + "\nFailing layout: {@example}"
+  }
+}
+
 // Why a test's failure can't be blamed on an arrangement.
 pub type TestError = original_fails | unrepeatable
 

@@ -1,4 +1,6 @@
 import random
+import sim
+import tasks
 import ./fieldshuffle { explore, original, rearranged, shuffled }
 import ./samples { Sample, Sketch, touch, words }
 
@@ -104,4 +106,14 @@ test "a test's own error ends the search" {
     if layout.size() > 12 { fail DiskFull {} }
     true
   }) fails DiskFull {}
+}
+
+test "a panic that's caught as the demo does is narrowed like any failure" {
+  sim.allow_panics(50)
+  old_buffer = [u8(0); 12]
+  finding = try explore(words(3), 1, test: layout => {
+    tasks.isolated(() => old_buffer[layout.size() - 1] == 0) catch tasks.StopReport(_) { false }
+  })
+
+  expect finding.assumptions == [:size(12)]
 }
