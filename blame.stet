@@ -87,15 +87,21 @@ fn likeliest(trials: Trials, edits: [Edit]) -> List<List<Fact>> {
   leads.map(lead => lead.facts)
 }
 
-// Settles each tie by running a layout that breaks just one of the two facts. If none is found, the
-// simpler fact wins.
+// Pinned fields can leave a tie for every field in the record, and a run may settle only one. Past
+// this many, a surer guess isn't worth the user's test runs.
+const max_ties = 12
+
+// Settles each tie by running a layout that breaks just one of the two facts. In a tie that's left,
+// the simpler fact wins.
 fn break_tie<E>(edit trials: Trials, tied: [Fact], test: fn(Layout) -> Bool fails E) -> Fact
     fails E {
-  var leader = tied[0]
+  var leader = tied[0], ties = 0
   for rival in tied[1..] {
-    is_tied = doubt(trials, rival) == doubt(trials, leader)
-    if is_tied and separating_edit(trials.record, leader, rival) is some(probe) {
-      _ = trials.passes([probe], test)
+    if ties < max_ties and doubt(trials, rival) == doubt(trials, leader) {
+      ties += 1
+      if separating_edit(trials.record, leader, rival) is some(probe) {
+        _ = trials.passes([probe], test)
+      }
     }
 
     if doubt(trials, rival) < doubt(trials, leader) { leader = rival }

@@ -2,7 +2,7 @@ import random
 import sim
 import tasks
 import ./fieldshuffle { explore, original, rearranged, shuffled }
-import ./samples { Sample, Sketch, touch, words }
+import ./samples { Sample, Sketch, numbers, touch, words }
 
 // Checks rules 4 and 5 of NOTES.md, as a user could.
 fn expect_minimal(record: Record, finding: Finding, test: fn(Layout) -> Bool) {
@@ -83,6 +83,14 @@ test "narrowing among 1,000 fields takes few runs" {
   expect neighbors.runs - neighbors.index <= 25
   order = try explore(record, seed, test: layout => layout.offset("f200") < layout.offset("f800"))
   expect order.runs - order.index <= 50
+}
+
+test "narrowing takes few runs among many pinned fields too" {
+  names = List.filled_by(400, i => "f{i}")
+  pinned = List.filled_by(40, i => names[i * 10][..])
+  record = Record(numbers(names.map(name => (name[..], 4))), pinned)
+  finding = try explore(record, each(0..5), test: layout => layout.offset("f301") == 1204)
+  expect finding.assumptions == [:offset("f301", 1204)] and finding.runs - finding.index <= 50
 }
 
 test "a test that fails on the original is refused" {
