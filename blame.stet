@@ -43,10 +43,13 @@ fn gather_evidence<E>(edit trials: Trials, edits: [Edit], test: fn(Layout) -> Bo
   }
 }
 
-// How much speaks against a fact: the passes that broke it, and then the failures that didn't. A
-// pass all but clears a fact, while a failure may have had another cause, so passes are compared
-// first.
-fn doubt(trials: Trials, fact: Fact) -> (Int, Int) {
+// What speaks against a fact, the weightiest first:
+// - whether a run broke it and passed, which all but clears it
+// - how many runs kept it and failed, though those may have had another cause
+// - how many runs broke it and passed. This finds the nearest fact when none is exactly right.
+type Doubt = (Bool, Int, Int)
+
+fn doubt(trials: Trials, fact: Fact) -> Doubt {
   var passes = 0, failures = 0
   for placement, passed in trials.verdicts {
     holds = fact.holds(trials.record, placement)
@@ -54,13 +57,13 @@ fn doubt(trials: Trials, fact: Fact) -> (Int, Int) {
     failures += Int(holds and not passed)
   }
 
-  (passes, failures)
+  (passes > 0, failures, passes)
 }
 
 // The facts that share the lowest rank so far.
-type Lead { facts: List<Fact> = [], rank: (Bool, Int, Int) = (false, 0, 0) }
+type Lead { facts: List<Fact> = [], rank: (Bool, Doubt) = (false, (false, 0, 0)) }
 
-fn Lead.offer(edit self, fact: Fact, rank: (Bool, Int, Int)) {
+fn Lead.offer(edit self, fact: Fact, rank: (Bool, Doubt)) {
   if @facts.is_empty() or rank < @rank {
     @facts.clear()
     @rank = rank
@@ -78,9 +81,9 @@ fn likeliest(trials: Trials, edits: [Edit]) -> List<List<Fact>> {
   var leads = List.filled(edits.size, Lead {})
   each_fact(record, fact => {
     if fact.holds(record, example) { return }
-    (passes, failures) = doubt(trials, fact)
+    against = doubt(trials, fact)
     for index, placement in undone {
-      leads[index].offer(fact, (not fact.holds(record, placement), passes, failures))
+      leads[index].offer(fact, (not fact.holds(record, placement), against))
     }
   })
 

@@ -6,28 +6,34 @@ import ./trials { Trials }
 
 internal fn without(edits: [Edit], index: Int) -> List<Edit> { edits[..index] + edits[index + 1..] }
 
-// Given edits that fail, returns some of them that still do. It finds the shortest prefix that
-// fails, keeps that prefix's last edit, and repeats. So k culprits among n edits take about
+// Given that `kept` passes, but fails after all of `edits`, returns how many of them it takes. The
+// last of those is a culprit, since the test passes without it.
+internal fn failing_prefix<E>(
+  edit trials: Trials,
+  edits: [Edit],
+  kept: [Edit],
+  test: fn(Layout) -> Bool fails E,
+) -> Size fails E {
+  var passing = 0, failing = edits.size
+  while failing - passing > 1 {
+    middle = (passing + failing) / 2
+    if trials.passes(edits[..middle] + kept, test) { passing = middle } else { failing = middle }
+  }
+
+  failing
+}
+
+// Given edits that fail, returns some that still do. Finding k culprits among n edits takes about
 // k * log2(n) runs.
 internal fn bisect<E>(
   edit trials: Trials,
   edits: [Edit],
   test: fn(Layout) -> Bool fails E,
 ) -> List<Edit> fails E {
-  var needed = List<Edit>(), failing = edits.size
-  while failing > 0 and trials.passes(needed, test) {
-    var passing = 0
-    while failing - passing > 1 {
-      middle = (passing + failing) / 2
-      if trials.passes(edits[..middle] + needed, test) {
-        passing = middle
-      } else {
-        failing = middle
-      }
-    }
-
-    failing -= 1
-    needed.insert(0, edits[failing])
+  var needed = List<Edit>(), left = edits.size
+  while left > 0 and trials.passes(needed, test) {
+    left = failing_prefix(edit trials, edits[..left], needed, test) - 1
+    needed.insert(0, edits[left])
   }
 
   needed

@@ -8,7 +8,7 @@ import ./narrow { bisect, prune, without }
 import ./place { Edit, place }
 import ./record { Record }
 import ./shuffle { GapLimit, shuffled_edits }
-import ./simplify { as_gaps, simplify }
+import ./simplify { as_gaps, condense, simplify }
 import ./trials { Trials }
 
 pub data Finding {
@@ -85,7 +85,10 @@ fn narrow<E>(edit trials: Trials, edits: [Edit], test: fn(Layout) -> Bool fails 
 
   // If the failure doesn't need the new order, undo all of the moves at once.
   gaps = as_gaps(trials.record, place(trials.record, edits))
-  var narrowed = bisect(edit trials, if trials.passes(gaps, test) { edits } else { gaps }, test)
+  var narrowed = if trials.passes(gaps, test) { copy edits } else { gaps }
+
+  narrowed = condense(edit trials, narrowed, test)
+  narrowed = bisect(edit trials, narrowed, test)
   narrowed = prune(edit trials, narrowed, test)
   narrowed = simplify(edit trials, narrowed, test)
   narrowed = prune(edit trials, narrowed, test)

@@ -93,6 +93,15 @@ test "narrowing takes few runs among many pinned fields too" {
   expect finding.assumptions == [:offset("f301", 1204)] and finding.runs - finding.index <= 50
 }
 
+test "narrowing takes few runs when only hundreds of gaps together cross a limit" {
+  record = words(400)
+  seed = each(0..3)
+  size = try explore(record, seed, test: layout => layout.size() <= 3000)
+  expect size.assumptions == [:size(1600)] and size.runs - size.index <= 50
+  offset = try explore(record, seed, test: layout => layout.offset("f300") < 2048)
+  expect offset.assumptions == [:offset("f300", 1200)] and offset.runs - offset.index <= 60
+}
+
 test "a test that fails on the original is refused" {
   expect explore(words(3), 1, test: _ => false) fails TestError.original_fails
 }

@@ -2,7 +2,8 @@
 // that matter, and not at a bystander that happened to land between them.
 
 import ./layout { Layout, Placement }
-import ./place { Edit, gap_at, shift_of, takes_gap }
+import ./narrow { failing_prefix }
+import ./place { Edit, gap_at, place, shift_of, takes_gap }
 import ./record { Record }
 import ./trials { Trials }
 
@@ -26,49 +27,54 @@ fn shift_at(record: Record, placement: Placement, index: Int) -> Int {
   shift_of(record, placement, index)
 }
 
+// Given edits that fail, looks for one edit that fails by itself. Otherwise returns them unchanged.
+internal fn condense<E>(
+  edit trials: Trials,
+  edits: [Edit],
+  test: fn(Layout) -> Bool fails E,
+) -> List<Edit> fails E {
+  prefix = edits[..failing_prefix(edit trials, edits, [], test)]
+  for single in stand_ins(trials.record, prefix) {
+    if not trials.passes([single], test) { return [single] }
+  }
+
+  edits
+}
+
+// Edits that may do alone what a failing prefix does.
+fn stand_ins(record: Record, prefix: [Edit]) -> List<Edit> {
+  culprit = prefix.last() else return []
+  var singles: List<Edit> = [culprit]
+
+  // Two blocks can pass each other by meeting halfway, or one can go the whole way.
+  if culprit is :move(block, slot) {
+    singles.push(:move(block, if slot > block { record.blocks.size } else { 0 }))
+  }
+
+  // Many small gaps can push the size or a field over a limit, and so can one wide gap.
+  width = place(record, prefix).size
+  singles.push(gap_at(record, record.blocks.size, width))
+  if record.blocks.find_where(block => not block.is_pinned) is some(first_free) {
+    singles.push(gap_at(record, first_free, width))
+  }
+
+  singles
+}
+
 // Given edits that fail, returns milder ones that fail too.
 internal fn simplify<E>(
   edit trials: Trials,
   edits: [Edit],
   test: fn(Layout) -> Bool fails E,
 ) -> List<Edit> fails E {
-  var simpler = merge_moves(edit trials, edits, test)
+  record = trials.record
+  var simpler = copy edits
   for index in 0..simpler.size {
-    simpler = push_along(edit trials, simpler, index, milder(trials.record, simpler[index]), test)
+    simpler = push_along(edit trials, simpler, index, milder(record, simpler[index]), test)
+    simpler = push_along(edit trials, simpler, index, narrower(record, simpler[index]), test)
   }
 
-  join_gaps(simpler)
-}
-
-// Gaps can slide into the same slot, where they read better as one. The placement stays the same.
-fn join_gaps(edits: [Edit]) -> List<Edit> {
-  var joined = List<Edit>(), widths = Map<Size, Int>()
-  for change in edits {
-    match change {
-      :move(_, _) => joined.push(change)
-      :gap(slot, bytes) => widths.get_or_insert(slot, 0) += bytes
-    }
-  }
-
-  for slot, bytes in widths { joined.push(:gap(slot, bytes)) }
-  joined
-}
-
-// Two blocks can pass each other by meeting halfway. This tries having one go the whole way alone.
-fn merge_moves<E>(
-  edit trials: Trials,
-  edits: [Edit],
-  test: fn(Layout) -> Bool fails E,
-) -> List<Edit> fails E {
-  if edits.size > 1 {
-    for change in edits {
-      :move(block, slot) = change else continue
-      alone: List<Edit> = [:move(block, if slot > block { trials.record.blocks.size } else { 0 })]
-      if not trials.passes(alone, test) { return alone }
-    }
-  }
-
-  edits
+  simpler
 }
 
 // Lists ever milder forms of an edit: shorter moves, or gaps that have fewer fields after them.
@@ -82,6 +88,18 @@ fn milder(record: Record, change: Edit) -> List<Edit> {
     :gap(slot, bytes) => for to in slot + 1..=record.blocks.size {
       if takes_gap(record, to) { forms.push(gap_at(record, to, bytes)) }
     }
+  }
+
+  forms
+}
+
+// Lists a gap's halves, quarters and so on, down to the width that no padding can swallow.
+fn narrower(record: Record, change: Edit) -> List<Edit> {
+  :gap(slot, bytes) = change else return []
+  var forms = List<Edit>(), steps = bytes / record.alignment / 2
+  while steps > 0 {
+    forms.push(:gap(slot, steps * record.alignment))
+    steps /= 2
   }
 
   forms
