@@ -1,7 +1,6 @@
 // The things that a test may take for granted about a layout. Each is true of the original.
 
-import ./layout { Placement }
-import ./place { shift_of }
+import ./place { Placement, shift_of }
 import ./record { Member, Record }
 
 // `distance` is from the start of the first field to the start of the second. If they touch, it's

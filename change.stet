@@ -73,7 +73,7 @@ internal fn to_change(record: Record, change: Edit) -> Change {
 
 fn block_of(record: Record, name: Str) -> Size fails ChangeError {
   position = record.catalog.positions.get(name) else fail :unknown_field(name)
-  record.blocks.partition_point(block => block.last < position)
+  record.block_of[position]
 }
 
 fn free_block(record: Record, name: Str) -> Size fails ChangeError {

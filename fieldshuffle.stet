@@ -5,8 +5,7 @@ pub module
 
 import ./assumption
 import ./change { to_edits }
-import ./layout { original_placement }
-import ./place { place }
+import ./layout
 import ./record
 import ./search { find }
 import ./shuffle { default_max_gap, shuffled_edits }
@@ -40,11 +39,11 @@ pub fn explore<E>(
 }
 
 // Returns the layout that the record was described with.
-pub fn original(record: Record) -> Layout { Layout(record, original_placement(record)) }
+pub fn original(record: Record) -> Layout { Layout(record, []) }
 
 // Returns the layout that these changes lead to. Use it to keep an example as a regression test.
 pub fn rearranged(record: Record, changes: [Change]) -> Layout fails ChangeError {
-  Layout(record, place(record, to_edits(record, changes)))
+  Layout(record, to_edits(record, changes))
 }
 
 // Returns one of a seed's arrangements. The same arguments always give the same layout.
@@ -54,5 +53,5 @@ pub fn shuffled(
   index: Int,
   max_gap: GapLimit = default_max_gap,
 ) -> Layout {
-  Layout(record, place(record, shuffled_edits(record, seed, index, max_gap)))
+  Layout(record, shuffled_edits(record, seed, index, max_gap))
 }

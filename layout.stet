@@ -1,16 +1,14 @@
 // What a test is given: where each field is in one arrangement of a record.
 
+import ./place { Edit, Placement, place }
 import ./record { Catalog, Record }
-
-// The offset of each member, in the original's order, and the size of the whole record.
-internal data Placement { offsets: List<Int>, size: Int }
 
 pub type Layout { catalog: Frozen<Catalog>, internal readonly placement: Placement }
 
 Layout is Equal
 
-internal fn Layout.new(record: Record, take placement: Placement) -> Layout {
-  Layout { catalog: record.catalog, placement }
+internal fn Layout.new(record: Record, edits: [Edit]) -> Layout {
+  Layout { catalog: record.catalog, placement: place(record, edits) }
 }
 
 // The record's size in bytes, which is never less than the original's.
@@ -61,8 +59,4 @@ Layout is Shown {
 
     text + "({@size().with_noun("byte", "bytes")})"
   }
-}
-
-internal fn original_placement(record: Record) -> Placement {
-  Placement { offsets: record.catalog.members.map(member => Int(member.offset)), size: record.size }
 }

@@ -8,7 +8,7 @@ fn swapped() -> Layout {
     Field { name: "length", size: 2, alignment: 2 },
   ])
 
-  Layout(record, Placement { offsets: [4, 0], size: 6 })
+  Layout(record, [:move(1, 0), :gap(0, 2)])
 }
 
 test "a field is written and read at its offset in this layout" {

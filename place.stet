@@ -1,8 +1,10 @@
 // Turns a list of edits into a placement. Every list gives a legal one, so narrowing is free to
 // drop any edits that it likes.
 
-import ./layout { Placement }
 import ./record { Record }
+
+// The offset of each member, in the original's order, and the size of the whole record.
+internal data Placement { offsets: List<Int>, size: Int }
 
 // A slot is a boundary in the original order. Slot i is just before block i, and the last slot is
 // the end of the record.
@@ -56,16 +58,22 @@ fn block_order(count: Size, edits: [Edit]) -> List<Size> {
 // Lays the blocks down in order, flowing around the pinned ones. Returns where each block starts,
 // and where the last one ends.
 fn pack(record: Record, order: [Size], gaps: [Int]) -> (List<Int>, Int) {
-  pins = record.pinned_blocks
-  var starts = List.filled(record.blocks.size, 0), end = 0, next_pin = 0
+  blocks = record.blocks
+
+  // Every pinned block before `next` is already behind `end`.
+  var starts = List.filled(blocks.size, 0), end = 0, next = 0
   for index in order {
-    block = record.blocks[index]
-    var start = block.start
+    block = blocks[index]
+    var start = Int(block.start)
     if not block.is_pinned {
-      start = block.first_fit(end + block.lead + gaps[index])
-      while next_pin < pins.size and start + block.size > pins[next_pin].start {
-        start = block.first_fit(max(start, pins[next_pin].end()))
-        next_pin += 1
+      start = block.first_fit(end + block.lead() + gaps[index])
+      while next < blocks.size {
+        if blocks[next].is_pinned {
+          if start + block.size <= blocks[next].start { break }
+          start = block.first_fit(max(start, blocks[next].end()))
+        }
+
+        next += 1
       }
     }
 
@@ -78,11 +86,8 @@ fn pack(record: Record, order: [Size], gaps: [Int]) -> (List<Int>, Int) {
 
 fn member_offsets(record: Record, starts: [Int]) -> List<Int> {
   members = record.catalog.members
-  var offsets = List.filled(members.size, 0)
-  for index, block in record.blocks {
-    shift = starts[index] - block.start
-    for i in block.first..=block.last { offsets[i] = members[i].offset + shift }
-  }
-
-  offsets
+  List.filled_by(members.size, i => {
+    block = record.block_of[i]
+    members[i].offset + starts[block] - record.blocks[block].start
+  })
 }

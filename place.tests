@@ -1,7 +1,7 @@
 import ./layout { Layout }
 import ./samples { Sample, Sketch, numbers }
 
-fn shown(record: Record, edits: [Edit]) -> Text { "{Layout(record, place(record, edits))}" }
+fn shown(record: Record, edits: [Edit]) -> Text { "{Layout(record, edits)}" }
 
 test "fields close up behind one that moves, and slide along after a gap" {
   record = Record(numbers([("a", 1), ("b", 4), ("c", 2)]))
@@ -38,5 +38,5 @@ test "any edits give a legal layout" (sketches: List<Sketch>, picks: List<(Bool,
     Edit.gap(Int(a) % (count + 1), b)
   })
 
-  sample.expect_legal(Layout(record, place(record, edits)))
+  sample.expect_legal(Layout(record, edits))
 }

@@ -46,22 +46,25 @@ internal fn Member.end(self) -> Int { @offset + @size }
 // What was declared about a member. `is_joined` says that it's in a group with the previous one.
 internal data Ties { is_pinned: Bool = false, is_joined: Bool = false }
 
-// The members and their names, which all of a record's layouts share.
-internal data Catalog { members: List<Member>, positions: Map<Text, Size> }
+// The members, their constraints and their names, which all of a record's layouts share.
+internal data Catalog { members: List<Member>, ties: List<Ties>, positions: Map<Text, Size> }
 
 // The members from `first` to `last`, which move as one piece. It's a group, or a single field.
 internal data Block {
   first: Size,
   last: Size,
-  start: Int,
-  size: Int,
+  start: Extent,
+  size: Extent,
   alignment: Alignment,
   is_pinned: Bool,
-  // The original's padding before it, beyond what alignment calls for. That moves with it.
-  lead: Int = 0,
+  // The bytes between it and the previous block in the original.
+  padding: Size,
 }
 
 internal fn Block.end(self) -> Int { @start + @size }
+
+// The part of its padding that alignment doesn't call for. That moves with it.
+internal fn Block.lead(self) -> Int { @padding & ~(@alignment - 1) }
 
 // The first offset from `at` on that keeps every member aligned. A group needn't start with its
 // most aligned member, so it's the distance moved that has to be a multiple of the alignment.
@@ -73,9 +76,9 @@ internal fn Block.first_fit(self, at: Int) -> Int {
 
 pub type Record {
   internal readonly catalog: Frozen<Catalog>,
-  internal readonly ties: List<Ties>,
   internal readonly blocks: List<Block>,
-  internal readonly pinned_blocks: List<Block>,
+  // The block that each member is in.
+  internal readonly block_of: List<Size>,
   pub readonly size: Extent,
   pub readonly alignment: Alignment,
 }
@@ -109,12 +112,11 @@ pub fn Record.new(
   end = members.last()?.end() else 0
   total = size else end.round_up(alignment)
   if total < end or total % alignment != 0 { fail :bad_record_size }
-  blocks = form_blocks(members, ties)
+  (blocks, block_of) = form_blocks(members, ties)
   Record {
-    catalog: Frozen.of(Catalog { members, positions }),
-    ties,
+    catalog: Frozen.of(Catalog { members, ties, positions }),
     blocks,
-    pinned_blocks: blocks.filter(block => block.is_pinned),
+    block_of,
     size: Extent.of(total) else fail :too_large,
     alignment,
   }
@@ -145,8 +147,9 @@ fn lay_out(fields: [Field]) -> List<Member> fails DescriptionError {
   members
 }
 
-fn form_blocks(members: [Member], ties: [Ties]) -> List<Block> {
-  var blocks = List<Block>()
+// Returns the blocks, and the block that each member is in.
+fn form_blocks(members: [Member], ties: [Ties]) -> (List<Block>, List<Size>) {
+  var blocks = List<Block>(), block_of = List<Size>()
   for i, member in members {
     if ties[i].is_joined {
       edit block = blocks[blocks.size - 1]
@@ -162,17 +165,14 @@ fn form_blocks(members: [Member], ties: [Ties]) -> List<Block> {
         size: member.size,
         alignment: member.alignment,
         is_pinned: ties[i].is_pinned,
+        padding: member.offset - (blocks.last()?.end() else 0),
       })
     }
+
+    block_of.push(blocks.size - 1)
   }
 
-  var end = 0
-  for edit block in blocks {
-    block.lead = block.start - block.first_fit(end)
-    end = block.end()
-  }
-
-  blocks
+  (blocks, block_of)
 }
 
 fn index_names(members: [Member]) -> Map<Text, Size> fails DescriptionError {

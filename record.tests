@@ -19,8 +19,8 @@ test "offsets and a size that are given are kept" {
 
 test "a group may be listed in any order, and may repeat a name" {
   record = Record(letters(), pinned: ["d"], groups: [["c", "b", "c"], []])
-  expect record.ties.map(ties => ties.is_joined) == [false, false, true, false]
-  expect record.ties.map(ties => ties.is_pinned) == [false, false, false, true]
+  expect record.catalog.ties.map(ties => ties.is_joined) == [false, false, true, false]
+  expect record.catalog.ties.map(ties => ties.is_pinned) == [false, false, false, true]
 }
 
 test "an original that couldn't exist is refused" {

@@ -62,14 +62,14 @@ internal fn find<E>(
   for index in 0..tries {
     // These verdicts aren't kept, so that a long search takes no more memory than a short one.
     edits = shuffled_edits(record, seed, index, max_gap)
-    if trials.run(place(record, edits), test) { continue }
+    if trials.run(edits, test) { continue }
 
     narrowed = narrow(edit trials, edits, test)
     facts = blame(edit trials, narrowed, test)
     return Finding {
       seed,
       index,
-      example: Layout(record, place(record, narrowed)),
+      example: Layout(record, narrowed),
       changes: narrowed.map(each => to_change(record, each)),
       assumptions: facts.map(fact => fact.named(record)),
       runs: trials.runs,
@@ -99,9 +99,9 @@ fn narrow<E>(edit trials: Trials, edits: [Edit], test: fn(Layout) -> Bool fails 
 // Runs the example and each undoing afresh, since a flaky test may have led the narrowing astray.
 fn repeats<E>(edit trials: Trials, edits: [Edit], test: fn(Layout) -> Bool fails E) -> Bool
     fails E {
-  if trials.run(place(trials.record, edits), test) { return false }
+  if trials.run(edits, test) { return false }
   for index in 0..edits.size {
-    if not trials.run(place(trials.record, without(edits, index)), test) { return false }
+    if not trials.run(without(edits, index), test) { return false }
   }
 
   true

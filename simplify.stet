@@ -1,9 +1,9 @@
 // Trades failing edits for milder ones that still fail, so that an example points at the fields
 // that matter, and not at a bystander that happened to land between them.
 
-import ./layout { Layout, Placement }
+import ./layout { Layout }
 import ./narrow { failing_prefix }
-import ./place { Edit, gap_at, place, shift_of, takes_gap }
+import ./place { Edit, Placement, gap_at, place, shift_of, takes_gap }
 import ./record { Record }
 import ./trials { Trials }
 

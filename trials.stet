@@ -1,7 +1,7 @@
 // Runs the user's test, and remembers its verdicts, so that narrowing never pays for one twice.
 
-import ./layout { Layout, Placement }
-import ./place { Edit, place }
+import ./layout { Layout }
+import ./place { Edit, Placement, place }
 import ./record { Record }
 
 internal type Trials {
@@ -14,13 +14,10 @@ internal type Trials {
 internal fn Trials.new(record: Record) -> Trials { Trials { record } }
 
 // Runs the test, even if its verdict is known, and doesn't keep the verdict.
-internal fn Trials.run<E>(
-  edit self,
-  take placement: Placement,
-  test: fn(Layout) -> Bool fails E,
-) -> Bool fails E {
+internal fn Trials.run<E>(edit self, edits: [Edit], test: fn(Layout) -> Bool fails E) -> Bool
+    fails E {
   @runs += 1
-  test(Layout(@record, placement))
+  test(Layout(@record, edits))
 }
 
 // Whether the test passes with these edits. It only runs if their placement is new.
@@ -28,7 +25,7 @@ internal fn Trials.passes<E>(edit self, edits: [Edit], test: fn(Layout) -> Bool 
     fails E {
   placement = place(@record, edits)
   if @verdicts.get(placement) is some(passed) { return passed }
-  passed = @run(placement, test)
+  passed = @run(edits, test)
   @verdicts[placement] = passed
   passed
 }
