@@ -1,9 +1,10 @@
 // What a test is given: where each field is in one arrangement of a record.
 
-import ./place { Edit, Placement, place }
+import ./place { Edit, Placement, is_legal, place }
 import ./record { Catalog, Record }
 
 pub type Layout { catalog: Frozen<Catalog>, internal readonly placement: Placement }
+  claim is_legal(@catalog, @placement)
 
 Layout is Equal
 

@@ -69,6 +69,9 @@ internal fn Block.lead(self) -> Int { @padding & ~(@alignment - 1) }
 // The first offset from `at` on that keeps every member aligned. A group needn't start with its
 // most aligned member, so it's the distance moved that has to be a multiple of the alignment.
 internal fn Block.first_fit(self, at: Int) -> Int {
+  require at >= 0
+  claim at <= result < at + @alignment and (result - @start) % @alignment == 0
+
   mask = @alignment - 1
   phase = @start & mask
   ((at - phase + mask) & ~mask) + phase
@@ -81,6 +84,37 @@ pub type Record {
   internal readonly block_of: List<Size>,
   pub readonly size: Extent,
   pub readonly alignment: Alignment,
+}
+  claim are_laid_out(@catalog.members) and @catalog.ties.size == @catalog.members.size
+  claim every member in @catalog.members { member.alignment <= @alignment }
+  claim are_in_order(@blocks) and @block_of.size == @catalog.members.size
+  claim every i, index in @block_of {
+    index < @blocks.size and carries(@blocks[index], @catalog.members[i], @catalog.ties[i])
+  }
+  claim every i in 1..@block_of.size {
+    if @catalog.ties[i].is_joined { @block_of[i] == @block_of[i - 1] }
+  }
+
+// Each member is aligned, and ends before every later one starts.
+internal spec fn are_laid_out(members: [Member]) -> Bool {
+  every j, member in members {
+    member.offset % member.alignment == 0
+      and every i in 0..j { members[i].offset + members[i].size <= member.offset }
+  }
+}
+
+internal spec fn are_in_order(blocks: [Block]) -> Bool {
+  every j, block in blocks {
+    every i in 0..j { blocks[i].start + blocks[i].size <= block.start }
+  }
+}
+
+// The member is inside the block, and the block is bound by the member's constraints.
+internal spec fn carries(block: Block, member: Member, ties: Ties) -> Bool {
+  block.start <= member.offset
+    and member.offset + member.size <= block.start + block.size
+    and member.alignment <= block.alignment
+    and (block.is_pinned or not ties.is_pinned)
 }
 
 // Describes a record. List the fields in the order that they have in memory.
@@ -131,8 +165,13 @@ internal fn Record.last_member(self, block: Size) -> read Member {
 }
 
 fn lay_out(fields: [Field]) -> List<Member> fails DescriptionError {
+  claim if succeeds { are_laid_out(result) }
+
   var members = List<Member>(), end = 0
   for field in fields {
+    invariant are_laid_out(members)
+      and every member in members { member.offset + member.size <= end }
+
     if field.size < 0 { fail :negative_size(field.name) }
     if field.size > max_size or field.alignment > max_size { fail :too_large }
     alignment = Alignment.of(field.alignment) else fail :bad_alignment(field.name)
@@ -149,8 +188,35 @@ fn lay_out(fields: [Field]) -> List<Member> fails DescriptionError {
 
 // Returns the blocks, and the block that each member is in.
 fn form_blocks(members: [Member], ties: [Ties]) -> (List<Block>, List<Size>) {
+  proved require are_laid_out(members) and ties.size == members.size
+  claim are_in_order(result.0) and result.1.size == members.size
+  claim every i, index in result.1 {
+    index < result.0.size and carries(result.0[index], members[i], ties[i])
+  }
+
+  claim every i in 1..members.size {
+    if ties[i].is_joined { result.1[i] == result.1[i - 1] }
+  }
+
   var blocks = List<Block>(), block_of = List<Size>()
   for i, member in members {
+    invariant are_in_order(blocks) and block_of.size == i
+    invariant if i == 0 {
+      blocks.size == 0
+    } else {
+      block_of[i - 1] == blocks.size - 1
+        and blocks[blocks.size - 1].start + blocks[blocks.size - 1].size
+          == members[i - 1].offset + members[i - 1].size
+    }
+
+    invariant every j, index in block_of {
+      index < blocks.size and carries(blocks[index], members[j], ties[j])
+    }
+
+    invariant every j in 1..i {
+      if ties[j].is_joined { block_of[j] == block_of[j - 1] }
+    }
+
     if ties[i].is_joined {
       edit block = blocks[blocks.size - 1]
       block.last = i
