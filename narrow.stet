@@ -14,8 +14,19 @@ internal fn failing_prefix<E>(
   kept: [Edit],
   test: fn(Layout) -> Bool fails E,
 ) -> Size fails E {
+  proved require trials.verdict(edits + kept) == false
+  claim trials.extends(old trials)
+  claim if succeeds {
+    min(1, edits.size) <= result <= edits.size and trials.verdict(edits[..result] + kept) == false
+  }
+
   var passing = 0, failing = edits.size
   while failing - passing > 1 {
+    invariant trials.extends(old trials)
+      and 0 <= passing
+      and min(1, edits.size) <= failing <= edits.size
+    invariant trials.verdict(edits[..failing] + kept) == false
+
     middle = (passing + failing) / 2
     if trials.passes(edits[..middle] + kept, test) { passing = middle } else { failing = middle }
   }
@@ -30,8 +41,15 @@ internal fn bisect<E>(
   edits: [Edit],
   test: fn(Layout) -> Bool fails E,
 ) -> List<Edit> fails E {
+  proved require trials.verdict(edits) == false
+  claim trials.extends(old trials)
+  claim if succeeds { trials.verdict(result) == false }
+
   var needed = List<Edit>(), left = edits.size
   while left > 0 and trials.passes(needed, test) {
+    invariant trials.extends(old trials) and 0 <= left <= edits.size
+    invariant trials.verdict(edits[..left] + needed) == false
+
     left = failing_prefix(edit trials, edits[..left], needed, test) - 1
     needed.insert(0, edits[left])
   }
@@ -46,8 +64,20 @@ internal fn prune<E>(
   take edits: List<Edit>,
   test: fn(Layout) -> Bool fails E,
 ) -> List<Edit> fails E {
+  proved require trials.verdict(edits) == false
+  claim trials.extends(old trials)
+  claim if succeeds { trials.verdict(result) == false }
+  claim if succeeds {
+    every i in 0..result.size { trials.verdict(without(result, i)) == true }
+  }
+
   var kept = edits, index = 0
   while index < kept.size {
+    invariant trials.extends(old trials)
+      and 0 <= index <= kept.size
+      and trials.verdict(kept) == false
+    invariant every i in 0..index { trials.verdict(without(kept, i)) == true }
+
     fewer = without(kept, index)
     if trials.passes(fewer, test) {
       index += 1

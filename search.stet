@@ -64,7 +64,9 @@ internal fn find<E>(
     edits = shuffled_edits(record, seed, index, max_gap)
     if trials.run(edits, test) { continue }
 
+    if trials.passes(edits, test) { fail TestError.unrepeatable }
     narrowed = narrow(edit trials, edits, test)
+    if not repeats(edit trials, narrowed, test) { fail TestError.unrepeatable }
     facts = blame(edit trials, narrowed, test)
     return Finding {
       seed,
@@ -79,9 +81,14 @@ internal fn find<E>(
   none
 }
 
+// Given edits that fail, returns ones that still fail, but pass if any one of them is undone.
 fn narrow<E>(edit trials: Trials, edits: [Edit], test: fn(Layout) -> Bool fails E) -> List<Edit>
-    fails E | TestError {
-  if trials.passes(edits, test) { fail TestError.unrepeatable }
+    fails E {
+  proved require trials.verdict(edits) == false
+  claim if succeeds { trials.verdict(result) == false }
+  claim if succeeds {
+    every i in 0..result.size { trials.verdict(without(result, i)) == true }
+  }
 
   // If the failure doesn't need the new order, undo all of the moves at once.
   gaps = as_gaps(trials.record, place(trials.record, edits))
@@ -91,9 +98,7 @@ fn narrow<E>(edit trials: Trials, edits: [Edit], test: fn(Layout) -> Bool fails 
   narrowed = bisect(edit trials, narrowed, test)
   narrowed = prune(edit trials, narrowed, test)
   narrowed = simplify(edit trials, narrowed, test)
-  narrowed = prune(edit trials, narrowed, test)
-  if not repeats(edit trials, narrowed, test) { fail TestError.unrepeatable }
-  narrowed
+  prune(edit trials, narrowed, test)
 }
 
 // Runs the example and each undoing afresh, since a flaky test may have led the narrowing astray.

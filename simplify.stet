@@ -33,8 +33,14 @@ internal fn condense<E>(
   edits: [Edit],
   test: fn(Layout) -> Bool fails E,
 ) -> List<Edit> fails E {
+  proved require trials.verdict(edits) == false
+  claim trials.extends(old trials)
+  claim if succeeds { trials.verdict(result) == false }
+
   prefix = edits[..failing_prefix(edit trials, edits, [], test)]
   for single in stand_ins(trials.record, prefix) {
+    invariant trials.extends(old trials)
+
     if not trials.passes([single], test) { return [single] }
   }
 
@@ -67,9 +73,15 @@ internal fn simplify<E>(
   edits: [Edit],
   test: fn(Layout) -> Bool fails E,
 ) -> List<Edit> fails E {
+  proved require trials.verdict(edits) == false
+  claim trials.extends(old trials)
+  claim if succeeds { trials.verdict(result) == false }
+
   record = trials.record
   var simpler = copy edits
   for index in 0..simpler.size {
+    invariant trials.extends(old trials) and trials.verdict(simpler) == false
+
     simpler = push_along(edit trials, simpler, index, milder(record, simpler[index]), test)
     simpler = push_along(edit trials, simpler, index, narrower(record, simpler[index]), test)
   }
@@ -115,8 +127,14 @@ internal fn push_along<E>(
   forms: [Edit],
   test: fn(Layout) -> Bool fails E,
 ) -> List<Edit> fails E {
+  claim trials.extends(old trials)
+  claim if succeeds and (old trials).verdict(edits) == false { trials.verdict(result) == false }
+
   var best = copy edits, failing = -1, passing = forms.size, step = 1
   while passing - failing > 1 {
+    invariant trials.extends(old trials)
+    invariant if (old trials).verdict(edits) == false { trials.verdict(best) == false }
+
     next = failing + min(step, (passing - failing) / 2)
     var attempt = copy edits
     attempt[index] = forms[next]

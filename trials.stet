@@ -13,9 +13,20 @@ internal type Trials {
 
 internal fn Trials.new(record: Record) -> Trials { Trials { record } }
 
+// Whether the test passed with these edits, if it has been given their placement.
+internal fn Trials.verdict(self, edits: [Edit]) -> Bool? { @verdicts.get(place(@record, edits)) }
+
+// No verdict has been lost or changed.
+internal spec fn Trials.extends(self, earlier: Trials) -> Bool {
+  identical(@record, earlier.record)
+    and every placement, passed in earlier.verdicts { @verdicts.get(placement) == passed }
+}
+
 // Runs the test, even if its verdict is known, and doesn't keep the verdict.
 internal fn Trials.run<E>(edit self, edits: [Edit], test: fn(Layout) -> Bool fails E) -> Bool
     fails E {
+  claim identical(self, Trials { ..old self, runs: @runs })
+
   @runs += 1
   test(Layout(@record, edits))
 }
@@ -23,6 +34,9 @@ internal fn Trials.run<E>(edit self, edits: [Edit], test: fn(Layout) -> Bool fai
 // Whether the test passes with these edits. It only runs if their placement is new.
 internal fn Trials.passes<E>(edit self, edits: [Edit], test: fn(Layout) -> Bool fails E) -> Bool
     fails E {
+  claim @extends(old self)
+  claim if succeeds { @verdict(edits) == result }
+
   placement = place(@record, edits)
   if @verdicts.get(placement) is some(passed) { return passed }
   passed = @run(edits, test)
