@@ -95,6 +95,26 @@ pub type Record {
     if @catalog.ties[i].is_joined { @block_of[i] == @block_of[i - 1] }
   }
 
+spec fn describes(fields: [Field], members: [Member]) -> Bool {
+  members.size == fields.size and every i, field in fields {
+    members[i].name == field.name
+      and members[i].size == field.size
+      and members[i].alignment == field.alignment
+      and (if field.offset is some(offset) { members[i].offset == offset })
+  }
+}
+
+// From any member of the group to any later one, each member is joined to the one before it.
+spec fn is_held_together(group: [Str], members: [Member], ties: [Ties]) -> Bool {
+  every last in 0..members.size {
+    every first in 0..last {
+      if group.has(members[first].name) and group.has(members[last].name) {
+        every i in first + 1..last + 1 { i < ties.size and ties[i].is_joined }
+      }
+    }
+  }
+}
+
 // Each member is aligned, and ends before every later one starts.
 internal spec fn are_laid_out(members: [Member]) -> Bool {
   every j, member in members {
@@ -128,18 +148,39 @@ pub fn Record.new(
   groups: [List<Str>] = [],
   size: Int? = none,
 ) -> Record fails DescriptionError {
+  claim if succeeds { describes(fields, result.catalog.members) }
+  claim if succeeds {
+    every i, field in fields { result.catalog.ties[i].is_pinned == pinned.has(field.name) }
+  }
+
+  claim if succeeds {
+    every group in groups {
+      is_held_together(group, result.catalog.members, result.catalog.ties)
+    }
+  }
+
   members = lay_out(fields)
   positions = index_names(members)
 
   var ties = List.filled(members.size, Ties {})
-  for name in pinned { ties[position_of(positions, name)].is_pinned = true }
-  for group in groups {
+  for at, name in pinned {
+    invariant ties.size == members.size
+    invariant every i, member in members { ties[i].is_pinned == pinned[..at].has(member.name) }
+
+    ties[position_of(positions, name)].is_pinned = true
+  }
+
+  for at, group in groups {
+    invariant ties.size == members.size
+    invariant every i, member in members { ties[i].is_pinned == pinned.has(member.name) }
+    invariant every done in groups[..at] { is_held_together(done, members, ties) }
+
     inside = group.map(name => position_of(positions, name)).sorted()
-    for i in 1..inside.size {
-      next = inside[i - 1] + 1
-      if inside[i] > next { fail :interrupts_group(members[next].name) }
-      if inside[i] == next { ties[next].is_joined = true }
+    prove every i, member in members {
+      if group.has(member.name) { inside.has(i) }
     }
+
+    join(edit ties, members, inside)
   }
 
   alignment = members.map(member => member.alignment).max() else 1
@@ -165,10 +206,11 @@ internal fn Record.last_member(self, block: Size) -> read Member {
 }
 
 fn lay_out(fields: [Field]) -> List<Member> fails DescriptionError {
-  claim if succeeds { are_laid_out(result) }
+  claim if succeeds { are_laid_out(result) and describes(fields, result) }
 
   var members = List<Member>(), end = 0
-  for field in fields {
+  for at, field in fields {
+    invariant describes(fields[..at], members)
     invariant are_laid_out(members)
       and every member in members { member.offset + member.size <= end }
 
@@ -184,6 +226,31 @@ fn lay_out(fields: [Field]) -> List<Member> fails DescriptionError {
   }
 
   members
+}
+
+// Joins a group's members, given their positions in rising order.
+fn join(edit ties: [Ties], members: [Member], inside: [Size]) fails DescriptionError {
+  claim every i, before in old ties {
+    ties[i].is_pinned == before.is_pinned and (ties[i].is_joined or not before.is_joined)
+  }
+
+  claim if succeeds and inside.size > 0 {
+    every i in inside[0] + 1..inside[inside.size - 1] + 1 { i < ties.size and ties[i].is_joined }
+  }
+
+  for at in 1..inside.size {
+    invariant every i, before in old ties {
+      ties[i].is_pinned == before.is_pinned and (ties[i].is_joined or not before.is_joined)
+    }
+
+    invariant if inside.size > 0 {
+      every i in inside[0] + 1..inside[at - 1] + 1 { i < ties.size and ties[i].is_joined }
+    }
+
+    next = inside[at - 1] + 1
+    if inside[at] > next { fail :interrupts_group(members[next].name) }
+    if inside[at] == next { ties[next].is_joined = true }
+  }
 }
 
 // Returns the blocks, and the block that each member is in.
@@ -242,6 +309,14 @@ fn form_blocks(members: [Member], ties: [Ties]) -> (List<Block>, List<Size>) {
 }
 
 fn index_names(members: [Member]) -> Map<Text, Size> fails DescriptionError {
+  claim if succeeds {
+    every i, member in members { result.get(member.name) == i }
+  }
+
+  claim if succeeds {
+    every name, i in result { i < members.size and members[i].name == name }
+  }
+
   var positions = Map<Text, Size>()
   for position, member in members {
     if positions.has(member.name) { fail :duplicate_field(member.name) }
