@@ -25,6 +25,8 @@ internal fn failing_prefix<E>(
     invariant trials.extends(old trials)
       and 0 <= passing
       and min(1, edits.size) <= failing <= edits.size
+
+    // A longer prefix may pass again, so the search only relies on one that was seen to fail.
     invariant trials.verdict(edits[..failing] + kept) == false
 
     middle = (passing + failing) / 2

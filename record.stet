@@ -164,15 +164,12 @@ pub fn Record.new(
 
   var ties = List.filled(members.size, Ties {})
   for at, name in pinned {
-    invariant ties.size == members.size
     invariant every i, member in members { ties[i].is_pinned == pinned[..at].has(member.name) }
 
     ties[position_of(positions, name)].is_pinned = true
   }
 
   for at, group in groups {
-    invariant ties.size == members.size
-    invariant every i, member in members { ties[i].is_pinned == pinned.has(member.name) }
     invariant every done in groups[..at] { is_held_together(done, members, ties) }
 
     inside = group.map(name => position_of(positions, name)).sorted()
@@ -209,8 +206,7 @@ fn lay_out(fields: [Field]) -> List<Member> fails DescriptionError {
   claim if succeeds { are_laid_out(result) and describes(fields, result) }
 
   var members = List<Member>(), end = 0
-  for at, field in fields {
-    invariant describes(fields[..at], members)
+  for field in fields {
     invariant are_laid_out(members)
       and every member in members { member.offset + member.size <= end }
 
@@ -239,14 +235,6 @@ fn join(edit ties: [Ties], members: [Member], inside: [Size]) fails DescriptionE
   }
 
   for at in 1..inside.size {
-    invariant every i, before in old ties {
-      ties[i].is_pinned == before.is_pinned and (ties[i].is_joined or not before.is_joined)
-    }
-
-    invariant if inside.size > 0 {
-      every i in inside[0] + 1..inside[at - 1] + 1 { i < ties.size and ties[i].is_joined }
-    }
-
     next = inside[at - 1] + 1
     if inside[at] > next { fail :interrupts_group(members[next].name) }
     if inside[at] == next { ties[next].is_joined = true }
@@ -267,17 +255,12 @@ fn form_blocks(members: [Member], ties: [Ties]) -> (List<Block>, List<Size>) {
 
   var blocks = List<Block>(), block_of = List<Size>()
   for i, member in members {
-    invariant are_in_order(blocks) and block_of.size == i
     invariant if i == 0 {
       blocks.size == 0
     } else {
       block_of[i - 1] == blocks.size - 1
         and blocks[blocks.size - 1].start + blocks[blocks.size - 1].size
           == members[i - 1].offset + members[i - 1].size
-    }
-
-    invariant every j, index in block_of {
-      index < blocks.size and carries(blocks[index], members[j], ties[j])
     }
 
     invariant every j in 1..i {

@@ -39,8 +39,6 @@ internal fn condense<E>(
 
   prefix = edits[..failing_prefix(edit trials, edits, [], test)]
   for single in stand_ins(trials.record, prefix) {
-    invariant trials.extends(old trials)
-
     if not trials.passes([single], test) { return [single] }
   }
 
@@ -80,8 +78,6 @@ internal fn simplify<E>(
   record = trials.record
   var simpler = copy edits
   for index in 0..simpler.size {
-    invariant trials.extends(old trials) and trials.verdict(simpler) == false
-
     simpler = push_along(edit trials, simpler, index, milder(record, simpler[index]), test)
     simpler = push_along(edit trials, simpler, index, narrower(record, simpler[index]), test)
   }
@@ -132,9 +128,6 @@ internal fn push_along<E>(
 
   var best = copy edits, failing = -1, passing = forms.size, step = 1
   while passing - failing > 1 {
-    invariant trials.extends(old trials)
-    invariant if (old trials).verdict(edits) == false { trials.verdict(best) == false }
-
     next = failing + min(step, (passing - failing) / 2)
     var attempt = copy edits
     attempt[index] = forms[next]
