@@ -75,6 +75,7 @@ internal fn prune<E>(
 
   var kept = edits, index = 0
   while index < kept.size {
+    decreases (kept.size, kept.size - index)
     invariant trials.extends(old trials)
       and 0 <= index <= kept.size
       and trials.verdict(kept) == false
