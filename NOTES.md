@@ -13,3 +13,13 @@
 5. If I undo any one of the example's changes, my test passes.
 6. With no changes, I get exactly the layout that I described.
 7. Narrowing takes few runs of my test, even on a large record.
+
+## Other rules that a user would notice
+- A description is refused if its own layout breaks its constraints, or if a group has an outsider between its fields.
+- Alignments are powers of two, a record's size is a multiple of the largest, and the original has at most 4 GiB.
+- Fields can't overlap, so a union or a run of bit fields is described as one field. A field may have no bytes.
+- An arrangement is never smaller than the original.
+- Padding that the original has before a field, beyond what alignment calls for, moves with that field.
+- A field that no longer fits before a pinned one goes after it, so a gap can change the order.
+- Narrowing may trade an arrangement's changes for others that fail too, such as a gap where a move had parted two neighbors. It may try gaps wider than `max_gap`, up to the size of a failing layout.
+- A report names a group by its first or last field. A fixed distance from a pinned field is reported as a fixed offset.
