@@ -102,6 +102,15 @@ test "narrowing takes few runs when only hundreds of gaps together cross a limit
   expect offset.assumptions == [:offset("f300", 1200)] and offset.runs - offset.index <= 60
 }
 
+test "narrowing takes few runs when only many gaps together push two fields too far apart" {
+  finding = try explore(words(400), each(0..5), test: layout => {
+    layout.offset("f300") - layout.offset("f100") <= 1200
+  })
+
+  expect finding.changes.size == 1 and finding.runs - finding.index <= 60
+  expect finding.assumptions == [:distance("f100", "f300", 800)]
+}
+
 test "a test that fails on the original is refused" {
   expect explore(words(3), 1, test: _ => false) fails TestError.original_fails
 }

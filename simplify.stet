@@ -62,6 +62,9 @@ fn stand_ins(record: Record, prefix: [Edit]) -> List<Edit> {
     singles.push(gap_at(record, first_free, width))
   }
 
+  // If the limit is on the distance between two fields, that gap has to be between them.
+  if culprit is :gap(slot, _) { singles.push(gap_at(record, slot, width)) }
+
   singles
 }
 
