@@ -98,8 +98,13 @@ const max_ties = 12
 // the simpler fact wins.
 fn break_tie<E>(edit trials: Trials, tied: [Fact], test: fn(Layout) -> Bool fails E) -> Fact
     fails E {
+  // The number is written out, so that raising the limit means changing this promise too.
+  claim trials.runs <= old trials.runs + 12
+
   var leader = tied[0], ties = 0
   for rival in tied[1..] {
+    invariant 0 <= ties <= max_ties and trials.runs <= old trials.runs + ties
+
     if ties < max_ties and doubt(trials, rival) == doubt(trials, leader) {
       ties += 1
       if separating_edit(trials.record, leader, rival) is some(probe) {

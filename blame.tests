@@ -1,8 +1,7 @@
 import random
 import ./assumption { Assumption }
 import ./fieldshuffle { explore, original, shuffled }
-import ./record { Field }
-import ./samples { numbers, words }
+import ./samples { numbers, random_record, words }
 
 // What each assumption means, in the terms of a user's test.
 fn is_kept(assumption: Assumption, layout: Layout) -> Bool {
@@ -53,26 +52,11 @@ test "coming before a pinned field isn't mistaken for a fixed offset" {
   expect blamed(record, each(0..10), layout => is_kept(planted, layout)) == [planted]
 }
 
-// Returns from 3 to 14 fields of mixed sizes, some of which are pinned or in groups.
-fn random_record(edit rng: random.Rng) -> (Record, Int) {
-  fields = List.filled_by(rng.between(3, 14), i => {
-    alignment = 1 << rng.below(4)
-    Field { name: "f{i}", size: alignment * rng.between(1, 2), alignment }
-  })
-
-  var pinned = List<Str>(), groups = List<List<Str>>()
-  for i, field in fields {
-    if rng.below(8) == 0 { pinned.push(field.name) }
-    if i > 0 and rng.below(6) == 0 { groups.push([fields[i - 1].name, field.name]) }
-  }
-
-  (Record(fields, pinned, groups), fields.size)
-}
-
 test "on random records, what's named means the same as what was assumed" {
   seed = each(0..100)
   var rng = random.new(seed)
-  (record, count) = random_record(edit rng)
+  count = rng.between(3, 14)
+  record = random_record(edit rng, count)
   first = rng.below(count - 1)
   (a, b) = ("f{first}", "f{rng.between(first + 1, count - 1)}")
   at = original(record).offset(b)
@@ -89,4 +73,20 @@ test "on random records, what's named means the same as what was assumed" {
   for named in finding?.assumptions else [] {
     expect layouts.all(layout => is_kept(named, layout) == is_kept(planted, layout))
   }
+}
+
+test "one assumption takes few runs, however many ties the pinned fields leave" {
+  seed = each(0..8)
+  var rng = random.new(seed)
+  record = random_record(edit rng, 400)
+  start = original(record)
+  planted = each(
+    Assumption.distance("f100", "f300", start.offset("f300") - start.offset("f100")),
+    :order("f100", "f300"),
+    :offset("f300", start.offset("f300")),
+    :size(record.size),
+  )
+
+  finding = explore(record, seed, test: layout => is_kept(planted, layout)) else return
+  expect finding.changes.size == 1 and finding.runs - finding.index <= 55
 }

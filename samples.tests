@@ -1,5 +1,6 @@
 // Records for the other tests, and the rules that their layouts have to keep.
 
+import random
 import ./layout { Layout }
 import ./record { Field, Record }
 
@@ -11,6 +12,22 @@ pub fn numbers(fields: [(Str, Int)]) -> List<Field> {
 // A record of `count` four-byte fields, called f0, f1 and so on.
 pub fn words(count: Size) -> Record {
   Record(List.filled_by(count, i => Field { name: "f{i}", size: 4, alignment: 4 }))
+}
+
+// A record of `count` fields of mixed sizes, some of which are pinned or in groups.
+pub fn random_record(edit rng: random.Rng, count: Size) -> Record {
+  fields = List.filled_by(count, i => {
+    alignment = 1 << rng.below(4)
+    Field { name: "f{i}", size: alignment * rng.between(1, 2), alignment }
+  })
+
+  var pinned = List<Str>(), groups = List<List<Str>>()
+  for i, field in fields {
+    if rng.below(8) == 0 { pinned.push(field.name) }
+    if i > 0 and rng.below(6) == 0 { groups.push([fields[i - 1].name, field.name]) }
+  }
+
+  Record(fields, pinned, groups)
 }
 
 pub fn touch(layout: Layout, first: Str, second: Str) -> Bool {

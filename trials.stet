@@ -25,7 +25,7 @@ internal spec fn Trials.extends(self, earlier: Trials) -> Bool {
 // Runs the test, even if its verdict is known, and doesn't keep the verdict.
 internal fn Trials.run<E>(edit self, edits: [Edit], test: fn(Layout) -> Bool fails E) -> Bool
     fails E {
-  claim identical(self, Trials { ..old self, runs: @runs })
+  claim identical(self, Trials { ..old self, runs: old @runs + 1 })
 
   @runs += 1
   test(Layout(@record, edits))
@@ -34,7 +34,7 @@ internal fn Trials.run<E>(edit self, edits: [Edit], test: fn(Layout) -> Bool fai
 // Whether the test passes with these edits. It only runs if their placement is new.
 internal fn Trials.passes<E>(edit self, edits: [Edit], test: fn(Layout) -> Bool fails E) -> Bool
     fails E {
-  claim @extends(old self)
+  claim @extends(old self) and @runs <= old @runs + 1
   claim if succeeds { @verdict(edits) == result }
 
   placement = place(@record, edits)
