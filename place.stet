@@ -1,7 +1,7 @@
 // Turns a list of edits into a placement. Every list gives a legal one, so narrowing is free to
 // drop any edits that it likes.
 
-import ./record { Alignment, Block, Catalog, Record }
+import ./record { Alignment, Block, Catalog, Record, end_of }
 
 // The offset of each member, in the original's order, and the size of the whole record.
 internal data Placement { offsets: List<Int>, size: Int }
@@ -25,6 +25,13 @@ internal spec fn is_legal(catalog: Catalog, placement: Placement) -> Bool {
           are_apart(offsets[i], member.size, offsets[j], members[j].size)
         }
     }
+}
+
+// Rule 6 of NOTES.md.
+internal spec fn is_original(record: Record, placement: Placement) -> Bool {
+  placement.size == record.size
+    and placement.offsets.size == record.catalog.members.size
+    and every i, member in record.catalog.members { placement.offsets[i] == member.offset }
 }
 
 spec fn are_apart(start: Int, size: Int, other_start: Int, other_size: Int) -> Bool {
@@ -54,10 +61,15 @@ internal fn shift_of(record: Record, placement: Placement, index: Size) -> Int {
 }
 
 internal fn place(record: Record, edits: [Edit]) -> Placement {
-  claim is_legal(record.catalog, result)
+  claim is_legal(record.catalog, result) and result.size >= record.size
+  claim if edits.is_empty() { is_original(record, result) }
 
   var gaps = List.filled(record.blocks.size + 1, Size(0))
   for change in edits {
+    invariant if edits.is_empty() {
+      every gap in gaps { gap == 0 }
+    }
+
     if change is :gap(slot, bytes) { gaps[slot] += bytes }
   }
 
@@ -85,22 +97,38 @@ internal fn place(record: Record, edits: [Edit]) -> Placement {
 
 fn block_order(count: Size, edits: [Edit]) -> List<Size> {
   claim every block in 0..count { result.has(block) }
+  claim if edits.is_empty() {
+    result.size == count and every i, block in result { block == i }
+  }
 
   // Each slot has a rank for every edit, and a last one for the block that was already there.
   ranks_per_slot = edits.size + 1
   var ranks = List.filled_by(count, block => block * ranks_per_slot + edits.size)
   for i, change in edits {
+    invariant if edits.is_empty() {
+      every block, rank in ranks { rank == block }
+    }
+
     if change is :move(block, slot) { ranks[block] = slot * ranks_per_slot + i }
   }
 
   var order = List.filled_by(count, block => Size(block))
+  spec unsorted = order
   order.sort_by_int(block => ranks[block])
+  prove if edits.is_empty() { order == unsorted } by {
+    permutation_sorted(order, unsorted, (a, b) => a < b)
+  }
+
   order
 }
 
 // Lays the blocks down in order, flowing around the pinned ones. Returns where each block starts,
 // and where the last one ends.
 fn pack(record: Record, order: [Size], gaps: [Size]) -> (List<Int>, Int) {
+  spec is_unchanged = order.size == record.blocks.size
+    and (every i, index in order { index == i })
+    and every gap in gaps { gap == 0 }
+
   proved require every index in 0..record.blocks.size { order.has(index) }
   claim result.0.size == record.blocks.size
   claim every i, block in record.blocks { suits(block, result.0[i], result.1) }
@@ -108,6 +136,11 @@ fn pack(record: Record, order: [Size], gaps: [Size]) -> (List<Int>, Int) {
     every j, other in record.blocks {
       i == j or are_apart(result.0[i], block.size, result.0[j], other.size)
     }
+  }
+
+  claim if is_unchanged {
+    result.1 == end_of(record.blocks)
+      and every i, block in record.blocks { result.0[i] == block.start }
   }
 
   blocks = record.blocks
@@ -133,6 +166,10 @@ fn pack(record: Record, order: [Size], gaps: [Size]) -> (List<Int>, Int) {
       }
     }
 
+    invariant if is_unchanged {
+      end == end_of(blocks[..at]) and every i in 0..at { starts[i] == blocks[i].start }
+    }
+
     block = blocks[index]
     var start = Int(block.start)
     if not block.is_pinned {
@@ -144,6 +181,8 @@ fn pack(record: Record, order: [Size], gaps: [Size]) -> (List<Int>, Int) {
         invariant every p in 0..next {
           if blocks[p].is_pinned { blocks[p].start + blocks[p].size <= start }
         }
+
+        invariant if is_unchanged { start == block.start }
 
         if blocks[next].is_pinned {
           if start + block.size <= blocks[next].start { break }

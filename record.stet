@@ -64,13 +64,18 @@ internal data Block {
 internal fn Block.end(self) -> Int { @start + @size }
 
 // The part of its padding that alignment doesn't call for. That moves with it.
-internal fn Block.lead(self) -> Int { @padding & ~(@alignment - 1) }
+internal fn Block.lead(self) -> Int {
+  claim @padding - @alignment < result <= @padding
+
+  @padding & ~(@alignment - 1)
+}
 
 // The first offset from `at` on that keeps every member aligned. A group needn't start with its
 // most aligned member, so it's the distance moved that has to be a multiple of the alignment.
 internal fn Block.first_fit(self, at: Int) -> Int {
   require at >= 0
   claim at <= result < at + @alignment and (result - @start) % @alignment == 0
+  claim if @start - @alignment < at <= @start { result == @start }
 
   mask = @alignment - 1
   phase = @start & mask
@@ -94,14 +99,27 @@ pub type Record {
   claim every i in 1..@block_of.size {
     if @catalog.ties[i].is_joined { @block_of[i] == @block_of[i - 1] }
   }
+  claim are_padded(@blocks) and end_of(@blocks) <= @size and @size % @alignment == 0
 
 spec fn describes(fields: [Field], members: [Member]) -> Bool {
   members.size == fields.size and every i, field in fields {
     members[i].name == field.name
       and members[i].size == field.size
       and members[i].alignment == field.alignment
-      and (if field.offset is some(offset) { members[i].offset == offset })
+      and (if field.offset is some(offset) {
+        members[i].offset == offset
+      } else {
+        is_next_multiple(members[i].offset, end_before(members, i), field.alignment)
+      })
   }
+}
+
+spec fn end_before(members: [Member], i: Int) -> Int {
+  if 0 < i <= members.size { members[i - 1].offset + members[i - 1].size } else { 0 }
+}
+
+internal spec fn is_next_multiple(n: Int, from: Int, step: Int) -> Bool {
+  step > 0 and n % step == 0 and from <= n < from + step
 }
 
 // From any member of the group to any later one, each member is joined to the one before it.
@@ -127,6 +145,17 @@ internal spec fn are_in_order(blocks: [Block]) -> Bool {
   every j, block in blocks {
     every i in 0..j { blocks[i].start + blocks[i].size <= block.start }
   }
+}
+
+// Each block's padding is all that lies between it and the previous one.
+internal spec fn are_padded(blocks: [Block]) -> Bool {
+  every i, block in blocks {
+    block.start - block.padding == if i == 0 { 0 } else { blocks[i - 1].start + blocks[i - 1].size }
+  }
+}
+
+internal spec fn end_of(blocks: [Block]) -> Int {
+  if blocks.size == 0 { 0 } else { blocks[blocks.size - 1].start + blocks[blocks.size - 1].size }
 }
 
 // The member is inside the block, and the block is bound by the member's constraints.
@@ -156,6 +185,22 @@ pub fn Record.new(
   claim if succeeds {
     every group in groups {
       is_held_together(group, result.catalog.members, result.catalog.ties)
+    }
+  }
+
+  claim if succeeds {
+    result.alignment == 1 or any field in fields { field.alignment == result.alignment }
+  }
+
+  claim if succeeds {
+    if size is some(given) {
+      result.size == given
+    } else {
+      is_next_multiple(
+        result.size,
+        end_before(result.catalog.members, fields.size),
+        result.alignment,
+      )
     }
   }
 
@@ -206,7 +251,8 @@ fn lay_out(fields: [Field]) -> List<Member> fails DescriptionError {
   claim if succeeds { are_laid_out(result) and describes(fields, result) }
 
   var members = List<Member>(), end = 0
-  for field in fields {
+  for at, field in fields {
+    invariant describes(fields[..at], members) and end == end_before(members, at)
     invariant are_laid_out(members)
       and every member in members { member.offset + member.size <= end }
 
@@ -245,6 +291,7 @@ fn join(edit ties: [Ties], members: [Member], inside: [Size]) fails DescriptionE
 fn form_blocks(members: [Member], ties: [Ties]) -> (List<Block>, List<Size>) {
   proved require are_laid_out(members) and ties.size == members.size
   claim are_in_order(result.0) and result.1.size == members.size
+  claim are_padded(result.0) and end_of(result.0) == end_before(members, members.size)
   claim every i, index in result.1 {
     index < result.0.size and carries(result.0[index], members[i], ties[i])
   }
@@ -263,6 +310,7 @@ fn form_blocks(members: [Member], ties: [Ties]) -> (List<Block>, List<Size>) {
           == members[i - 1].offset + members[i - 1].size
     }
 
+    invariant are_padded(blocks)
     invariant every j in 1..i {
       if ties[j].is_joined { block_of[j] == block_of[j - 1] }
     }
