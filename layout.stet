@@ -1,14 +1,25 @@
 // What a test is given: where each field is in one arrangement of a record.
 
-import ./place { Edit, Placement, is_legal, place }
-import ./record { Catalog, Record }
+import ./place { Edit, Placement, is_legal, is_original, place }
+import ./record { Catalog, Record, is_indexed }
 
-pub type Layout { catalog: Frozen<Catalog>, internal readonly placement: Placement }
-  claim is_legal(@catalog, @placement)
+pub type Layout {
+  internal readonly catalog: Frozen<Catalog>,
+  internal readonly placement: Placement,
+}
+  claim is_legal(@catalog, @placement) and is_indexed(@catalog.members, @catalog.positions)
 
 Layout is Equal
 
+// With the type's own claims, this makes the layout a legal one for that record.
+internal spec fn Layout.is_of(self, record: Record) -> Bool {
+  identical(@catalog, record.catalog) and @placement.size >= record.size
+}
+
 internal fn Layout.new(record: Record, edits: [Edit]) -> Layout {
+  claim result.is_of(record)
+  claim if edits.is_empty() { is_original(record, result.placement) }
+
   Layout { catalog: record.catalog, placement: place(record, edits) }
 }
 
@@ -16,7 +27,11 @@ internal fn Layout.new(record: Record, edits: [Edit]) -> Layout {
 pub fn Layout.size(self) -> Int { @placement.size }
 
 // Returns zeroed bytes for one record.
-pub fn Layout.blank(self) -> List<u8> { List.filled(@size(), u8(0)) }
+pub fn Layout.blank(self) -> List<u8> {
+  claim result.size == @size() and every byte in result { byte == 0 }
+
+  List.filled(@size(), u8(0))
+}
 
 // Where a field starts. This and the methods below panic if the record has no such field.
 pub fn Layout.offset(self, name: Str) -> Int { @placement.offsets[@position(name)] }
@@ -26,6 +41,7 @@ pub fn Layout.size_of(self, name: Str) -> Int { @catalog.members[@position(name)
 // Returns a field's part of a record's bytes.
 pub fn Layout.read(self, bytes: [u8], name: Str) -> [u8] {
   require bytes.size >= @size()
+  claim result == bytes[@offset(name)..@offset(name) + @size_of(name)]
 
   (start, end) = @span(name)
   bytes[start..end]
@@ -34,6 +50,16 @@ pub fn Layout.read(self, bytes: [u8], name: Str) -> [u8] {
 // Replaces a field's part of a record's bytes.
 pub fn Layout.write(self, edit bytes: [u8], name: Str, value: [u8]) {
   require bytes.size >= @size(), value.size == @size_of(name)
+  claim every i, before in old bytes {
+    at = i - @offset(name)
+    bytes[i] == if 0 <= at < value.size { value[at] } else { before }
+  }
+
+  // Writing one field never damages another.
+  claim every member in @catalog.members {
+    @read(bytes, member.name)
+      == if member.name == name { value } else { @read(old bytes, member.name) }
+  }
 
   (start, end) = @span(name)
   bytes[start..end].copy_from(value)

@@ -91,6 +91,7 @@ pub type Record {
   pub readonly alignment: Alignment,
 }
   claim are_laid_out(@catalog.members) and @catalog.ties.size == @catalog.members.size
+  claim is_indexed(@catalog.members, @catalog.positions)
   claim every member in @catalog.members { member.alignment <= @alignment }
   claim are_in_order(@blocks) and @block_of.size == @catalog.members.size
   claim every i, index in @block_of {
@@ -131,6 +132,12 @@ spec fn is_held_together(group: [Str], members: [Member], ties: [Ties]) -> Bool 
       }
     }
   }
+}
+
+// Each member's name leads to its position, and no other name leads anywhere.
+internal spec fn is_indexed(members: [Member], positions: Map<Text, Size>) -> Bool {
+  (every i, member in members { positions.get(member.name) == i })
+    and every name, i in positions { i < members.size and members[i].name == name }
 }
 
 // Each member is aligned, and ends before every later one starts.
@@ -340,13 +347,7 @@ fn form_blocks(members: [Member], ties: [Ties]) -> (List<Block>, List<Size>) {
 }
 
 fn index_names(members: [Member]) -> Map<Text, Size> fails DescriptionError {
-  claim if succeeds {
-    every i, member in members { result.get(member.name) == i }
-  }
-
-  claim if succeeds {
-    every name, i in result { i < members.size and members[i].name == name }
-  }
+  claim if succeeds { is_indexed(members, result) }
 
   var positions = Map<Text, Size>()
   for position, member in members {
