@@ -152,3 +152,29 @@ pub fn explore_any_test(
 
   explore(record, seed, tries, max_gap, layout => not failing.has(layout.placement))
 }
+
+// Every layout that a test is handed is a legal one, while searching, narrowing and blaming.
+pub fn explore_described(
+  description: Description,
+  seed: Int,
+  tries: Tries,
+  max_gap: GapLimit,
+  failing: Set<Placement>,
+) -> Finding? {
+  claim before any_test(layout, _) {
+    if description.record() returns record and original(record) returns start {
+      description.allows(layout, start)
+    }
+  }
+
+  record = description.record()
+  explore(record, seed, tries, max_gap, layout => {
+    prove if original(record) returns start { description.allows(layout, start) } by {
+      if original(record) returns start { is_allowed(description, record, layout, start) }
+    }
+
+    any_test(layout, failing)
+  })
+}
+
+fn any_test(layout: Layout, failing: Set<Placement>) -> Bool { not failing.has(layout.placement) }
