@@ -1,6 +1,6 @@
 // Changes to a layout in a user's terms, which name fields where an edit has numbers.
 
-import ./place { Edit, gap_at }
+import ./place { Edit, gap_at, is_sound }
 import ./record { Record }
 
 // One difference from the original. The other fields slide along to make room, or to close up.
@@ -48,18 +48,24 @@ internal fn to_edits(record: Record, changes: [Change]) -> List<Edit> fails Chan
       if gaps > max_gaps { fail :too_large }
     }
 
-    edits.push(match change {
-      :move_before(field, other) => :move(free_block(record, field), block_of(record, other))
-      :move_after(field, other) => :move(free_block(record, field), block_of(record, other) + 1)
-      :gap_before(field, bytes) => gap_at(record, free_block(record, field), bytes)
-      :gap_at_end(bytes) => gap_at(record, record.blocks.size, bytes)
-    })
+    edits.push(to_edit(record, change))
   }
 
   edits
 }
 
+internal fn to_edit(record: Record, change: Change) -> Edit fails ChangeError {
+  match change {
+    :move_before(field, other) => :move(free_block(record, field), block_of(record, other))
+    :move_after(field, other) => :move(free_block(record, field), block_of(record, other) + 1)
+    :gap_before(field, bytes) => gap_at(record, free_block(record, field), bytes)
+    :gap_at_end(bytes) => gap_at(record, record.blocks.size, bytes)
+  }
+}
+
 internal fn to_change(record: Record, change: Edit) -> Change {
+  claim if is_sound(record, change) { to_edit(record, result) == change }
+
   match change {
     :move(block, slot) if slot > block => {
       :move_after(record.first_member(block).name, record.last_member(slot - 1).name)

@@ -1,7 +1,7 @@
 // Drops the edits that a failure doesn't need.
 
 import ./layout { Layout }
-import ./place { Edit }
+import ./place { Edit, are_sound }
 import ./trials { Trials }
 
 internal fn without(edits: [Edit], index: Int) -> List<Edit> { edits[..index] + edits[index + 1..] }
@@ -46,6 +46,7 @@ internal fn bisect<E>(
   proved require trials.verdict(edits) == false
   claim trials.extends(old trials)
   claim if succeeds { trials.verdict(result) == false }
+  claim if succeeds and are_sound(trials.record, edits) { are_sound(trials.record, result) }
 
   var needed = List<Edit>(), left = edits.size
   while left > 0 and trials.passes(needed, test) {
@@ -69,6 +70,7 @@ internal fn prune<E>(
   proved require trials.verdict(edits) == false
   claim trials.extends(old trials)
   claim if succeeds { trials.verdict(result) == false }
+  claim if succeeds and are_sound(trials.record, edits) { are_sound(trials.record, result) }
   claim if succeeds {
     every i in 0..result.size { trials.verdict(without(result, i)) == true }
   }

@@ -44,8 +44,26 @@ spec fn are_apart(start: Int, size: Int, other_start: Int, other_size: Int) -> B
 // - `gap(slot, bytes)` adds bytes before that slot's block, wherever the block goes.
 internal type Edit = move(Size, Size) | gap(Size, Size)
 
+// The edit is one that a user could ask for. It leaves pinned blocks alone, and needs no rounding.
+internal spec fn is_sound(record: Record, change: Edit) -> Bool {
+  blocks = record.blocks
+  match change {
+    :move(block, slot) =>
+      block < blocks.size and slot <= blocks.size and not blocks[block].is_pinned
+    :gap(slot, bytes) if slot == blocks.size => bytes % record.alignment == 0
+    :gap(slot, bytes) =>
+      slot < blocks.size and not blocks[slot].is_pinned and bytes % blocks[slot].alignment == 0
+  }
+}
+
+internal spec fn are_sound(record: Record, edits: [Edit]) -> Bool {
+  every change in edits { is_sound(record, change) }
+}
+
 // Returns a gap that's rounded up to a size that the slot's block can really move by.
 internal fn gap_at(record: Record, slot: Size, bytes: Int) -> Edit {
+  claim if slot <= record.blocks.size and takes_gap(record, slot) { is_sound(record, result) }
+
   :gap(slot, bytes.round_up(record.blocks.get(slot)?.alignment else record.alignment))
 }
 

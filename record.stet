@@ -100,6 +100,7 @@ pub type Record {
   claim every i in 1..@block_of.size {
     if @catalog.ties[i].is_joined { @block_of[i] == @block_of[i - 1] }
   }
+  claim know_their_ends(@blocks, @block_of)
   claim are_padded(@blocks) and end_of(@blocks) <= @size and @size % @alignment == 0
 
 spec fn describes(fields: [Field], members: [Member]) -> Bool {
@@ -158,6 +159,13 @@ internal spec fn are_in_order(blocks: [Block]) -> Bool {
 internal spec fn are_padded(blocks: [Block]) -> Bool {
   every i, block in blocks {
     block.start - block.padding == if i == 0 { 0 } else { blocks[i - 1].start + blocks[i - 1].size }
+  }
+}
+
+// The members that a block is named by are its own.
+internal spec fn know_their_ends(blocks: [Block], block_of: [Size]) -> Bool {
+  every i, block in blocks {
+    block_of.get(block.first) == i and block_of.get(block.last) == i
   }
 }
 
@@ -298,6 +306,7 @@ fn join(edit ties: [Ties], members: [Member], inside: [Size]) fails DescriptionE
 fn form_blocks(members: [Member], ties: [Ties]) -> (List<Block>, List<Size>) {
   proved require are_laid_out(members) and ties.size == members.size
   claim are_in_order(result.0) and result.1.size == members.size
+  claim know_their_ends(result.0, result.1)
   claim are_padded(result.0) and end_of(result.0) == end_before(members, members.size)
   claim every i, index in result.1 {
     index < result.0.size and carries(result.0[index], members[i], ties[i])
@@ -317,7 +326,7 @@ fn form_blocks(members: [Member], ties: [Ties]) -> (List<Block>, List<Size>) {
           == members[i - 1].offset + members[i - 1].size
     }
 
-    invariant are_padded(blocks)
+    invariant are_padded(blocks) and know_their_ends(blocks, block_of)
     invariant every j in 1..i {
       if ties[j].is_joined { block_of[j] == block_of[j - 1] }
     }

@@ -5,7 +5,7 @@ import ./blame { blame }
 import ./change { Change, to_change }
 import ./layout { Layout }
 import ./narrow { bisect, prune, without }
-import ./place { Edit, place }
+import ./place { Edit, are_sound, place }
 import ./record { Record }
 import ./shuffle { GapLimit, shuffled_edits }
 import ./simplify { as_gaps, condense, simplify }
@@ -86,6 +86,7 @@ fn narrow<E>(edit trials: Trials, edits: [Edit], test: fn(Layout) -> Bool fails 
     fails E {
   proved require trials.verdict(edits) == false
   claim if succeeds { trials.verdict(result) == false }
+  claim if succeeds and are_sound(trials.record, edits) { are_sound(trials.record, result) }
   claim if succeeds {
     every i in 0..result.size { trials.verdict(without(result, i)) == true }
   }

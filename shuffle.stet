@@ -1,7 +1,7 @@
 // Makes the edits of a seeded arrangement.
 
 import random
-import ./place { Edit, gap_at, takes_gap }
+import ./place { Edit, are_sound, gap_at, takes_gap }
 import ./record { Record, max_size }
 
 // The widest gap to leave, in bytes, before it's rounded up for alignment.
@@ -12,6 +12,8 @@ pub const default_max_gap = 16
 // Each index has its own stream of numbers, so an arrangement can be made again without those
 // before it. Users keep seeds, so a change to the order of these draws would break their records.
 internal fn shuffled_edits(record: Record, seed: Int, index: Int, max_gap: GapLimit) -> List<Edit> {
+  claim are_sound(record, result)
+
   var rng = random.stream(seed, index), edits = List<Edit>()
   slots = record.blocks.size + 1
 

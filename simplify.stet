@@ -3,7 +3,7 @@
 
 import ./layout { Layout }
 import ./narrow { failing_prefix }
-import ./place { Edit, Placement, gap_at, place, shift_of, takes_gap }
+import ./place { Edit, Placement, are_sound, gap_at, is_sound, place, shift_of, takes_gap }
 import ./record { Record }
 import ./trials { Trials }
 
@@ -11,6 +11,8 @@ import ./trials { Trials }
 // gap is as wide as the record's alignment, so that no later padding swallows it. The last gap
 // comes first, since bisecting favors early edits, and a late gap moves fewer fields.
 internal fn as_gaps(record: Record, placement: Placement) -> List<Edit> {
+  claim are_sound(record, result)
+
   var gaps = List<Edit>()
   for slot in reverse 0..record.blocks.size + 1 {
     is_parted = shift_at(record, placement, slot) != shift_at(record, placement, slot - 1)
@@ -36,6 +38,7 @@ internal fn condense<E>(
   proved require trials.verdict(edits) == false
   claim trials.extends(old trials)
   claim if succeeds { trials.verdict(result) == false }
+  claim if succeeds and are_sound(trials.record, edits) { are_sound(trials.record, result) }
 
   prefix = edits[..failing_prefix(edit trials, edits, [], test)]
   for single in stand_ins(trials.record, prefix) {
@@ -47,6 +50,8 @@ internal fn condense<E>(
 
 // Edits that may do alone what a failing prefix does.
 fn stand_ins(record: Record, prefix: [Edit]) -> List<Edit> {
+  claim if are_sound(record, prefix) { are_sound(record, result) }
+
   culprit = prefix.last() else return []
   var singles: List<Edit> = [culprit]
 
@@ -77,6 +82,7 @@ internal fn simplify<E>(
   proved require trials.verdict(edits) == false
   claim trials.extends(old trials)
   claim if succeeds { trials.verdict(result) == false }
+  claim if succeeds and are_sound(trials.record, edits) { are_sound(trials.record, result) }
 
   record = trials.record
   var simpler = copy edits
@@ -90,6 +96,8 @@ internal fn simplify<E>(
 
 // Lists ever milder forms of an edit: shorter moves, or gaps that have fewer fields after them.
 fn milder(record: Record, change: Edit) -> List<Edit> {
+  claim if is_sound(record, change) { are_sound(record, result) }
+
   var forms = List<Edit>()
   match change {
     :move(block, slot) if slot > block => for to in reverse block + 2..slot {
@@ -106,10 +114,12 @@ fn milder(record: Record, change: Edit) -> List<Edit> {
 
 // Lists a gap's halves, quarters and so on, down to the width that no padding can swallow.
 fn narrower(record: Record, change: Edit) -> List<Edit> {
+  claim if is_sound(record, change) { are_sound(record, result) }
+
   :gap(slot, bytes) = change else return []
   var forms = List<Edit>(), steps = bytes / record.alignment / 2
   while steps > 0 {
-    forms.push(:gap(slot, steps * record.alignment))
+    forms.push(gap_at(record, slot, steps * record.alignment))
     steps /= 2
   }
 
@@ -128,6 +138,9 @@ internal fn push_along<E>(
 ) -> List<Edit> fails E {
   claim trials.extends(old trials)
   claim if succeeds and (old trials).verdict(edits) == false { trials.verdict(result) == false }
+  claim if succeeds and are_sound(trials.record, edits) and are_sound(trials.record, forms) {
+    are_sound(trials.record, result)
+  }
 
   var best = copy edits, failing = -1, passing = forms.size, step = 1
   while passing - failing > 1 {
