@@ -1,6 +1,6 @@
 // Changes to a layout in a user's terms, which name fields where an edit has numbers.
 
-import ./place { Edit, gap_at, is_sound }
+import ./place { Edit, are_sound, gap_at, is_sound }
 import ./record { Record }
 
 // One difference from the original. The other fields slide along to make room, or to close up.
@@ -40,9 +40,31 @@ ChangeError is Shown {
 // This is far more than any memory holds, and keeps the offsets from overflowing.
 const max_gaps = 1 << 55
 
+// The gaps aren't so wide that `rearranged` would refuse them.
+internal spec fn are_within_limit(changes: [Change]) -> Bool { changes.sum(gap_bytes) <= 1 << 55 }
+
+spec fn gap_bytes(change: Change) -> Int {
+  if change is :gap_before(_, bytes) | :gap_at_end(bytes) { bytes } else { 0 }
+}
+
+// Each change stands for the edit in the same position.
+internal spec fn stand_for(record: Record, changes: [Change], edits: [Edit]) -> Bool {
+  changes.size == edits.size
+    and every i, change in changes { to_edit(record, change) returns found and found == edits[i] }
+}
+
 internal fn to_edits(record: Record, changes: [Change]) -> List<Edit> fails ChangeError {
+  claim never panics
+  claim if succeeds { stand_for(record, changes, result) }
+  claim if are_within_limit(changes)
+      and every change in changes { to_edit(record, change) returns _ } {
+    succeeds
+  }
+
   var edits = List<Edit>(), gaps = 0
-  for change in changes {
+  for at, change in changes {
+    invariant stand_for(record, changes[..at], edits) and gaps == changes[..at].sum(gap_bytes)
+
     if change is :gap_before(_, bytes) | :gap_at_end(bytes) {
       gaps += bytes
       if gaps > max_gaps { fail :too_large }
@@ -54,7 +76,7 @@ internal fn to_edits(record: Record, changes: [Change]) -> List<Edit> fails Chan
   edits
 }
 
-internal fn to_edit(record: Record, change: Change) -> Edit fails ChangeError {
+fn to_edit(record: Record, change: Change) -> Edit fails ChangeError {
   match change {
     :move_before(field, other) => :move(free_block(record, field), block_of(record, other))
     :move_after(field, other) => :move(free_block(record, field), block_of(record, other) + 1)
@@ -63,7 +85,13 @@ internal fn to_edit(record: Record, change: Change) -> Edit fails ChangeError {
   }
 }
 
-internal fn to_change(record: Record, change: Edit) -> Change {
+internal fn to_changes(record: Record, edits: [Edit]) -> List<Change> {
+  claim if are_sound(record, edits) { stand_for(record, result, edits) }
+
+  edits.map(change => to_change(record, change))
+}
+
+fn to_change(record: Record, change: Edit) -> Change {
   claim if is_sound(record, change) { to_edit(record, result) == change }
 
   match change {

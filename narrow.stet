@@ -4,7 +4,11 @@ import ./layout { Layout }
 import ./place { Edit, are_sound }
 import ./trials { Trials }
 
-internal fn without(edits: [Edit], index: Int) -> List<Edit> { edits[..index] + edits[index + 1..] }
+internal fn without(edits: [Edit], index: Int) -> List<Edit> {
+  claim result == edits.without(index)
+
+  edits[..index] + edits[index + 1..]
+}
 
 // Given that `kept` passes, but fails after all of `edits`, returns how many of them it takes. The
 // last of those is a culprit, since the test passes without it.

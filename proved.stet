@@ -3,7 +3,8 @@
 import ./fieldshuffle {
   Change, Field, Finding, GapLimit, Layout, Record, Tries, explore, original, rearranged, shuffled,
 }
-import ./place { Placement, is_original }
+import ./change { are_within_limit, stand_for, to_edits }
+import ./place { Edit, Placement, is_original }
 
 // What a user gives to `Record`.
 pub data Description { fields: List<Field>, pinned: List<Str>, groups: List<List<Str>>, size: Int? }
@@ -149,8 +150,62 @@ pub fn explore_any_test(
   failing: Set<Placement>,
 ) -> Finding? {
   claim if succeeds and result is some(finding) { failing.has(finding.example.placement) }
+  claim if succeeds and result is some(finding) and are_within_limit(finding.changes) {
+    identical(rearranged(record, finding.changes), finding.example)
+  }
 
-  explore(record, seed, tries, max_gap, layout => not failing.has(layout.placement))
+  claim if succeeds and result is some(finding) and are_within_limit(finding.changes) {
+    every i in 0..finding.changes.size {
+      not failing.has(rearranged(record, finding.changes.without(i)).placement)
+    }
+  }
+
+  found = explore(record, seed, tries, max_gap, layout => not failing.has(layout.placement))
+  if found is some(finding) {
+    prove every edits: List<Edit> {
+      if stand_for(record, finding.changes, edits)
+          and are_within_limit(finding.changes)
+          and Layout(record, edits) returns _ {
+        rearranged(record, finding.changes) returns layout
+          and identical(layout, Layout(record, edits))
+      }
+    } by {
+      replays(record, finding.changes, edits)
+    }
+
+    prove every edits: List<Edit> {
+      every i in 0..edits.size {
+        if stand_for(record, finding.changes, edits)
+            and are_within_limit(finding.changes)
+            and Layout(record, edits.without(i)) returns _ {
+          rearranged(record, finding.changes.without(i)) returns layout
+            and identical(layout, Layout(record, edits.without(i)))
+        }
+      }
+    } by {
+      replays_without(record, finding.changes, edits, i)
+    }
+  }
+
+  found
+}
+
+proof fn replays(record: Record, changes: List<Change>, edits: List<Edit>) {
+  require stand_for(record, changes, edits),
+    are_within_limit(changes),
+    Layout(record, edits) returns _
+  claim rearranged(record, changes) returns layout and identical(layout, Layout(record, edits))
+
+  prove to_edits(record, changes) returns found and found == edits
+}
+
+proof fn replays_without(record: Record, changes: List<Change>, edits: List<Edit>, i: Int) {
+  require stand_for(record, changes, edits), are_within_limit(changes), 0 <= i < edits.size
+  require Layout(record, edits.without(i)) returns _
+  claim rearranged(record, changes.without(i)) returns layout
+    and identical(layout, Layout(record, edits.without(i)))
+
+  replays(record, changes.without(i), edits.without(i))
 }
 
 // Every layout that a test is handed is a legal one, while searching, narrowing and blaming.

@@ -2,14 +2,14 @@
 
 import ./assumption { Assumption }
 import ./blame { blame }
-import ./change { Change, to_change }
+import ./change { Change, are_within_limit, stand_for, to_changes, to_edits }
 import ./layout { Layout }
 import ./narrow { bisect, prune, without }
 import ./place { Edit, are_sound, place }
 import ./record { Record }
 import ./shuffle { GapLimit, shuffled_edits }
 import ./simplify { as_gaps, condense, simplify }
-import ./trials { Trials }
+import ./trials { Trials, gives }
 
 pub data Finding {
   // The first arrangement that failed is `shuffled(record, seed, index, max_gap)`.
@@ -49,6 +49,15 @@ TestError is Shown {
   }
 }
 
+internal spec fn is_minimal<E>(
+  test: fn(Layout) -> Bool fails E,
+  record: Record,
+  edits: [Edit],
+) -> Bool {
+  gives(test, record, edits, false)
+    and every i in 0..edits.size { gives(test, record, edits.without(i), true) }
+}
+
 internal fn find<E>(
   record: Record,
   seed: Int,
@@ -56,6 +65,15 @@ internal fn find<E>(
   max_gap: GapLimit,
   test: fn(Layout) -> Bool fails E,
 ) -> Finding? fails E | TestError {
+  claim if succeeds and result is some(finding) {
+    any edits: List<Edit> {
+      stand_for(record, finding.changes, edits)
+        and is_minimal(test, record, edits)
+        and Layout(record, edits) returns _
+        and identical(finding.example, Layout(record, edits))
+    }
+  }
+
   var trials = Trials(record)
   if not trials.passes([], test) { fail TestError.original_fails }
 
@@ -72,7 +90,7 @@ internal fn find<E>(
       seed,
       index,
       example: Layout(record, narrowed),
-      changes: narrowed.map(each => to_change(record, each)),
+      changes: to_changes(record, narrowed),
       assumptions: facts.map(fact => fact.named(record)),
       runs: trials.runs,
     }
@@ -105,8 +123,14 @@ fn narrow<E>(edit trials: Trials, edits: [Edit], test: fn(Layout) -> Bool fails 
 // Runs the example and each undoing afresh, since a flaky test may have led the narrowing astray.
 fn repeats<E>(edit trials: Trials, edits: [Edit], test: fn(Layout) -> Bool fails E) -> Bool
     fails E {
+  claim trials.extends(old trials)
+  claim if succeeds and result { is_minimal(test, trials.record, edits) }
+
   if trials.run(edits, test) { return false }
   for index in 0..edits.size {
+    invariant trials.extends(old trials)
+      and every i in 0..index { gives(test, trials.record, edits.without(i), true) }
+
     if not trials.run(without(edits, index), test) { return false }
   }
 

@@ -16,6 +16,19 @@ internal fn Trials.new(record: Record) -> Trials { Trials { record } }
 // Whether the test passed with these edits, if it has been given their placement.
 internal fn Trials.verdict(self, edits: [Edit]) -> Bool? { @verdicts.get(place(@record, edits)) }
 
+// The test has this verdict on the layout that these edits lead to.
+internal spec fn gives<E>(
+  test: fn(Layout) -> Bool fails E,
+  record: Record,
+  edits: [Edit],
+  passed: Bool,
+) -> Bool {
+  opaque
+  Layout(record, edits) returns _
+    and test(Layout(record, edits)) returns verdict
+    and verdict == passed
+}
+
 // No verdict has been lost or changed.
 internal spec fn Trials.extends(self, earlier: Trials) -> Bool {
   identical(@record, earlier.record)
@@ -26,6 +39,7 @@ internal spec fn Trials.extends(self, earlier: Trials) -> Bool {
 internal fn Trials.run<E>(edit self, edits: [Edit], test: fn(Layout) -> Bool fails E) -> Bool
     fails E {
   claim identical(self, Trials { ..old self, runs: old @runs + 1 })
+  claim if succeeds { gives(test, @record, edits, result) }
 
   @runs += 1
   test(Layout(@record, edits))
