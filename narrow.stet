@@ -20,6 +20,7 @@ internal fn failing_prefix<E>(
 ) -> Size fails E {
   proved require trials.verdict(edits + kept) == false
   claim trials.extends(old trials)
+  claim if succeeds and (old trials).agrees_with(test) { trials.agrees_with(test) }
   claim if succeeds {
     min(1, edits.size) <= result <= edits.size and trials.verdict(edits[..result] + kept) == false
   }
@@ -49,6 +50,7 @@ internal fn bisect<E>(
 ) -> List<Edit> fails E {
   proved require trials.verdict(edits) == false
   claim trials.extends(old trials)
+  claim if succeeds and (old trials).agrees_with(test) { trials.agrees_with(test) }
   claim if succeeds { trials.verdict(result) == false }
   claim if succeeds and are_sound(trials.record, edits) { are_sound(trials.record, result) }
 
@@ -73,6 +75,7 @@ internal fn prune<E>(
 ) -> List<Edit> fails E {
   proved require trials.verdict(edits) == false
   claim trials.extends(old trials)
+  claim if succeeds and (old trials).agrees_with(test) { trials.agrees_with(test) }
   claim if succeeds { trials.verdict(result) == false }
   claim if succeeds and are_sound(trials.record, edits) { are_sound(trials.record, result) }
   claim if succeeds {

@@ -1,7 +1,8 @@
 // This file is only here for its proofs, and the package's users can't import it.
 
 import ./fieldshuffle {
-  Change, Field, Finding, GapLimit, Layout, Record, Tries, explore, original, rearranged, shuffled,
+  Change, Field, Finding, GapLimit, Layout, Record, TestError, Tries, explore, original, rearranged,
+  shuffled,
 }
 import ./change { are_within_limit, stand_for, to_edits }
 import ./place { Edit, Placement, is_original }
@@ -149,6 +150,24 @@ pub fn explore_any_test(
   max_gap: GapLimit,
   failing: Set<Placement>,
 ) -> Finding? {
+  claim if failing.has(original(record).placement) {
+    fails TestError.original_fails
+  } else {
+    succeeds
+  }
+
+  claim if succeeds {
+    every index in 0..(if result is some(finding) { finding.index } else { tries }) {
+      not failing.has(shuffled(record, seed, index, max_gap).placement)
+    }
+  }
+
+  claim if succeeds and result is some(finding) {
+    finding.seed == seed
+      and 0 <= finding.index < tries
+      and failing.has(shuffled(record, seed, finding.index, max_gap).placement)
+  }
+
   claim if succeeds and result is some(finding) { failing.has(finding.example.placement) }
   claim if succeeds and result is some(finding) and are_within_limit(finding.changes) {
     identical(rearranged(record, finding.changes), finding.example)

@@ -74,10 +74,29 @@ internal fn find<E>(
     }
   }
 
+  claim if succeeds {
+    gives(test, record, [], true)
+      and every index in 0..(if result is some(finding) { finding.index } else { tries }) {
+        shuffled_edits(record, seed, index, max_gap) returns _
+          and gives(test, record, shuffled_edits(record, seed, index, max_gap), true)
+      }
+  }
+
+  claim if succeeds and result is some(finding) {
+    finding.seed == seed
+      and 0 <= finding.index < tries
+      and gives(test, record, shuffled_edits(record, seed, finding.index, max_gap), false)
+  }
+
   var trials = Trials(record)
   if not trials.passes([], test) { fail TestError.original_fails }
 
   for index in 0..tries {
+    invariant trials.agrees_with(test) and every earlier in 0..index {
+      shuffled_edits(record, seed, earlier, max_gap) returns _
+        and gives(test, record, shuffled_edits(record, seed, earlier, max_gap), true)
+    }
+
     // These verdicts aren't kept, so that a long search takes no more memory than a short one.
     edits = shuffled_edits(record, seed, index, max_gap)
     if trials.run(edits, test) { continue }
@@ -103,6 +122,7 @@ internal fn find<E>(
 fn narrow<E>(edit trials: Trials, edits: [Edit], test: fn(Layout) -> Bool fails E) -> List<Edit>
     fails E {
   proved require trials.verdict(edits) == false
+  claim if succeeds and (old trials).agrees_with(test) { is_minimal(test, trials.record, result) }
   claim if succeeds { trials.verdict(result) == false }
   claim if succeeds and are_sound(trials.record, edits) { are_sound(trials.record, result) }
   claim if succeeds {
@@ -124,7 +144,7 @@ fn narrow<E>(edit trials: Trials, edits: [Edit], test: fn(Layout) -> Bool fails 
 fn repeats<E>(edit trials: Trials, edits: [Edit], test: fn(Layout) -> Bool fails E) -> Bool
     fails E {
   claim trials.extends(old trials)
-  claim if succeeds and result { is_minimal(test, trials.record, edits) }
+  claim if succeeds { result == is_minimal(test, trials.record, edits) }
 
   if trials.run(edits, test) { return false }
   for index in 0..edits.size {

@@ -37,6 +37,7 @@ internal fn condense<E>(
 ) -> List<Edit> fails E {
   proved require trials.verdict(edits) == false
   claim trials.extends(old trials)
+  claim if succeeds and (old trials).agrees_with(test) { trials.agrees_with(test) }
   claim if succeeds { trials.verdict(result) == false }
   claim if succeeds and are_sound(trials.record, edits) { are_sound(trials.record, result) }
 
@@ -81,6 +82,7 @@ internal fn simplify<E>(
 ) -> List<Edit> fails E {
   proved require trials.verdict(edits) == false
   claim trials.extends(old trials)
+  claim if succeeds and (old trials).agrees_with(test) { trials.agrees_with(test) }
   claim if succeeds { trials.verdict(result) == false }
   claim if succeeds and are_sound(trials.record, edits) { are_sound(trials.record, result) }
 
@@ -137,6 +139,7 @@ internal fn push_along<E>(
   test: fn(Layout) -> Bool fails E,
 ) -> List<Edit> fails E {
   claim trials.extends(old trials)
+  claim if succeeds and (old trials).agrees_with(test) { trials.agrees_with(test) }
   claim if succeeds and (old trials).verdict(edits) == false { trials.verdict(result) == false }
   claim if succeeds and are_sound(trials.record, edits) and are_sound(trials.record, forms) {
     are_sound(trials.record, result)

@@ -29,6 +29,15 @@ internal spec fn gives<E>(
     and verdict == passed
 }
 
+// Each verdict that's kept is the one that the test gives.
+internal spec fn Trials.agrees_with<E>(self, test: fn(Layout) -> Bool fails E) -> Bool {
+  every layout: Layout {
+    if layout.is_of(@record) and @verdicts.get(layout.placement) is some(passed) {
+      test(layout) returns verdict and verdict == passed
+    }
+  }
+}
+
 // No verdict has been lost or changed.
 internal spec fn Trials.extends(self, earlier: Trials) -> Bool {
   identical(@record, earlier.record)
@@ -50,6 +59,9 @@ internal fn Trials.passes<E>(edit self, edits: [Edit], test: fn(Layout) -> Bool 
     fails E {
   claim @extends(old self) and @runs <= old @runs + 1
   claim if succeeds { @verdict(edits) == result }
+  claim if succeeds and (old self).agrees_with(test) {
+    @agrees_with(test) and gives(test, @record, edits, result)
+  }
 
   placement = place(@record, edits)
   if @verdicts.get(placement) is some(passed) { return passed }
