@@ -111,6 +111,27 @@ test "narrowing takes few runs when only many gaps together push two fields too 
   expect finding.assumptions == [:distance("f100", "f300", 800)]
 }
 
+test "narrowing takes few runs for each change, when a failure needs three among 1,000 fields" {
+  pairs = [("f100", "f101"), ("f500", "f501"), ("f900", "f901")]
+  finding = try explore(words(1000), each(0..3), test: layout => {
+    pairs.any(((first, second)) => touch(layout, first, second))
+  })
+
+  expect finding.changes.size == 3 and finding.runs - finding.index <= 3 * 25
+}
+
+test "narrowing tries no gap that's wider than a layout that has failed" {
+  record = words(100)
+  limit = each(200, 400)
+  var widest_failure: Int? = none
+  _ = try explore(record, each(0..5), test: layout => {
+    if widest_failure is some(width) { expect layout.size() <= record.size + width }
+    passes = layout.offset("f50") <= limit
+    if not passes { widest_failure = max(widest_failure else 0, layout.size()) }
+    passes
+  })
+}
+
 test "a test that fails on the original is refused" {
   expect explore(words(3), 1, test: _ => false) fails TestError.original_fails
 }
@@ -123,6 +144,22 @@ test "a test that fails just once, or never recovers, isn't blamed on a layout" 
     runs += 1
     runs < turn or (recovers and runs > turn)
   }) fails TestError.unrepeatable
+}
+
+test "one wrong verdict, on any run, never leads to a false finding" {
+  record = words(8)
+  seed = each(0..4)
+  honest = try explore(record, seed, test: layout => touch(layout, "f3", "f4"))
+  turn = each(2..honest.runs + 1)
+  var runs = 0
+  finding = try (explore(record, seed, test: layout => {
+    runs += 1
+    touch(layout, "f3", "f4") != (runs == turn)
+  }) catch :unrepeatable {
+    return
+  })
+
+  expect_minimal(record, finding, layout => touch(layout, "f3", "f4"))
 }
 
 data DiskFull {}
