@@ -27,6 +27,17 @@ test "a test that assumes nothing gets the original, and then the seed's arrange
   expect seen == [original(record)] + [0, 1, 2].map(index => shuffled(record, 9, index, 40))
 }
 
+test "a search tries 100 arrangements, with the same gaps as shuffled, unless it's told otherwise" {
+  record = words(5)
+  var seen = List<Layout>()
+  _ = explore(record, 9, test: layout => {
+    seen.push(layout)
+    true
+  })
+
+  expect seen[1..] == List.filled_by(100, index => shuffled(record, 9, index))
+}
+
 test "a failure is narrowed down to one change" {
   record = words(12)
   seed = each(0..20)

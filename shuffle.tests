@@ -25,6 +25,19 @@ test "a seed's arrangements don't change from one version to the next" {
   ]
 }
 
+test "nor do they for a record with pins and groups" {
+  fields = numbers([("a", 1), ("pin", 4), ("low", 1), ("high", 2), ("b", 8), ("c", 2)])
+  record = Record(fields, pinned: ["pin"], groups: [["low", "high"]])
+  expect List.filled_by(6, index => "{shuffled(record, 7, index)}") == [
+    "a@2 pin@4 low@8 high@10 b@32 c@40 (48 bytes)",
+    "pin@4 a@8 b@16 c@38 low@40 high@42 (48 bytes)",
+    "pin@4 b@8 low@16 high@18 a@24 c@26 (40 bytes)",
+    "pin@4 low@8 high@10 c@16 b@24 a@42 (64 bytes)",
+    "pin@4 low@14 high@16 b@24 c@44 a@46 (48 bytes)",
+    "pin@4 low@16 high@18 b@24 c@32 a@47 (48 bytes)",
+  ]
+}
+
 test "another seed gives other arrangements" {
   record = four_fields()
   expect List.filled_by(100, i => i).count(i => shuffled(record, 1, i) == shuffled(record, 2, i))
@@ -46,6 +59,11 @@ test "every gap up to the limit comes up, and no wider one" {
   record = Record(numbers([("a", 1)]))
   offsets = List.filled_by(200, index => shuffled(record, 1, index, max_gap: 5).offset("a"))
   expect Set.of(offsets) == Set.of([0, 1, 2, 3, 4, 5])
+}
+
+test "gaps go up to 16 bytes unless another limit is given" {
+  record = Record(numbers([("a", 1)]))
+  expect List.filled_by(500, index => shuffled(record, 1, index).offset("a")).max() == 16
 }
 
 test "a field can move into a hole before a pinned one" {
