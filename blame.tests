@@ -34,6 +34,27 @@ test "each kind of assumption is named" {
   expect blamed(words(12), each(0..10), layout => is_kept(planted, layout)) == [planted]
 }
 
+test "each kind of assumption is put into words" {
+  expect every_kind.map(assumption => "{assumption}") == [
+    "f4 directly follows f3",
+    "f9 starts 28 bytes after the start of f2",
+    "f3 comes before f8",
+    "f0 comes before f1",
+    "f0 is at offset 0",
+    "f7 is at offset 28",
+    "the record's size is 48 bytes",
+  ]
+}
+
+test "two groups are named by the fields that face each other" {
+  fields = numbers([("a", 4), ("b", 4), ("c", 4), ("d", 4), ("e", 4)])
+  record = Record(fields, groups: [["a", "b"], ["c", "d"]])
+  seed = each(0..10)
+  expect blamed(record, seed, layout => is_kept(:distance("a", "d", 12), layout))
+    == [:adjacent("b", "c")]
+  expect blamed(record, seed, layout => is_kept(:order("a", "d"), layout)) == [:order("b", "c")]
+}
+
 test "of several assumptions, a real one is named" {
   planted: List<Assumption> = [:adjacent("f1", "f2"), :adjacent("f5", "f6"), :order("f8", "f11")]
   found = blamed(words(12), each(0..30), layout => planted.all(one => is_kept(one, layout)))

@@ -14,8 +14,30 @@ test "changes name fields, and a field stands for its group" {
     == "magic@0 kind@6 sum@8 low@12 high@13 (16 bytes)"
 }
 
+test "a field's gaps add up, and its last move is the one that counts" {
+  expect rearranged(header(), [:gap_before("kind", 2), :gap_before("kind", 4)]).offset("kind") == 10
+  expect rearranged(header(), [:move_after("kind", "sum"), :move_after("kind", "low")])
+    == rearranged(header(), [:move_after("kind", "low")])
+}
+
+test "each change is put into words" {
+  changes: List<Change> = [
+    :move_before("a", "b"),
+    :move_after("a", "b"),
+    :gap_before("a", 1),
+    :gap_at_end(8),
+  ]
+  expect changes.map(change => "{change}") == [
+    "a moves before b",
+    "a moves after b",
+    "a gap of 1 byte before a",
+    "a gap of 8 bytes at the end",
+  ]
+}
+
 test "a change that can't be made is refused" {
   expect rearranged(header(), [:move_after("magic", "sum")]) fails :pinned("magic")
+  expect rearranged(header(), [:move_before("magic", "sum")]) fails :pinned("magic")
   expect rearranged(header(), [:gap_before("magic", 4)]) fails :pinned("magic")
   expect rearranged(header(), [:move_before("sum", "knid")]) fails :unknown_field("knid")
   expect rearranged(header(), [:gap_at_end(1 << 55), :gap_at_end(1)]) fails :too_large
