@@ -1,5 +1,7 @@
 // This file is only here for its proofs, and the package's users can't import it.
 
+part proofs/lemmas
+
 import ./fieldshuffle {
   Change, Field, Finding, GapLimit, Layout, Record, TestError, Tries, explore, original, rearranged,
   shuffled,
@@ -13,6 +15,7 @@ pub data Description { fields: List<Field>, pinned: List<Str>, groups: List<List
 fn Description.record(self) -> Record { Record(@fields, @pinned, @groups, @size) }
 
 // Rule 6 of NOTES.md. It only goes by the description, and by what the layout answers for a name.
+// `allows` adds that things are aligned, which leaves just one value in each of these ranges.
 spec fn Description.is_exactly(self, layout: Layout) -> Bool {
   end = end_before(@fields, @fields.size, layout)
   (every i, field in @fields {
@@ -100,47 +103,6 @@ pub proof fn rearranged_is_allowed(description: Description, changes: [Change]) 
   }
 }
 
-proof fn is_allowed(description: Description, record: Record, layout: Layout, start: Layout) {
-  require description.record() returns made and identical(made, record)
-  require layout.is_of(record), start.is_of(record), is_original(record, start.placement)
-  claim description.allows(layout, start)
-
-  finds_members(layout)
-  finds_members(start)
-  members = record.catalog.members
-  prove every last in 0..members.size {
-    every first in 0..last {
-      every group in description.groups {
-        if group.has(members[first].name) and group.has(members[last].name) {
-          layout.placement.offsets[last] - layout.placement.offsets[first]
-            == members[last].offset - members[first].offset
-        }
-      }
-    }
-  } by {
-    keeps_spacing(layout, first, last)
-  }
-}
-
-proof fn finds_members(layout: Layout) {
-  claim every i, member in layout.catalog.members {
-    layout.offset(member.name) returns _
-      and layout.size_of(member.name) returns _
-      and (layout.offset(member.name) == layout.placement.offsets[i])
-      and (layout.size_of(member.name) == member.size)
-  }
-}
-
-proof fn keeps_spacing(layout: Layout, first: Int, last: Int) {
-  require 0 <= first <= last < layout.catalog.members.size
-  require every i in first + 1..last + 1 { layout.catalog.ties[i].is_joined }
-  claim layout.placement.offsets[last] - layout.placement.offsets[first]
-    == layout.catalog.members[last].offset - layout.catalog.members[first].offset
-  decreases last
-
-  if first < last { keeps_spacing(layout, first, last - 1) }
-}
-
 // A claim about a function that takes a test is only proved for the tests that it's given. This one
 // stands for any test that goes by the layout alone, since `failing` can be any set.
 pub fn explore_any_test(
@@ -150,12 +112,14 @@ pub fn explore_any_test(
   max_gap: GapLimit,
   failing: Set<Placement>,
 ) -> Finding? {
+  // It's only refused if it fails on the original, so never as unrepeatable.
   claim if failing.has(original(record).placement) {
     fails TestError.original_fails
   } else {
     succeeds
   }
 
+  // Rule 3: it goes through the seed's arrangements, and stops at the first one that fails.
   claim if succeeds {
     every index in 0..(if result is some(finding) { finding.index } else { tries }) {
       not failing.has(shuffled(record, seed, index, max_gap).placement)
@@ -168,11 +132,13 @@ pub fn explore_any_test(
       and failing.has(shuffled(record, seed, finding.index, max_gap).placement)
   }
 
+  // Rule 4, of the example and of its changes.
   claim if succeeds and result is some(finding) { failing.has(finding.example.placement) }
   claim if succeeds and result is some(finding) and are_within_limit(finding.changes) {
     identical(rearranged(record, finding.changes), finding.example)
   }
 
+  // Rule 5.
   claim if succeeds and result is some(finding) and are_within_limit(finding.changes) {
     every i in 0..finding.changes.size {
       not failing.has(rearranged(record, finding.changes.without(i)).placement)
@@ -181,50 +147,10 @@ pub fn explore_any_test(
 
   found = explore(record, seed, tries, max_gap, layout => not failing.has(layout.placement))
   if found is some(finding) {
-    prove every edits: List<Edit> {
-      if stand_for(record, finding.changes, edits)
-          and are_within_limit(finding.changes)
-          and Layout(record, edits) returns _ {
-        rearranged(record, finding.changes) returns layout
-          and identical(layout, Layout(record, edits))
-      }
-    } by {
-      replays(record, finding.changes, edits)
-    }
-
-    prove every edits: List<Edit> {
-      every i in 0..edits.size {
-        if stand_for(record, finding.changes, edits)
-            and are_within_limit(finding.changes)
-            and Layout(record, edits.without(i)) returns _ {
-          rearranged(record, finding.changes.without(i)) returns layout
-            and identical(layout, Layout(record, edits.without(i)))
-        }
-      }
-    } by {
-      replays_without(record, finding.changes, edits, i)
-    }
+    proof all_replay(record, finding.changes)
   }
 
   found
-}
-
-proof fn replays(record: Record, changes: List<Change>, edits: List<Edit>) {
-  require stand_for(record, changes, edits),
-    are_within_limit(changes),
-    Layout(record, edits) returns _
-  claim rearranged(record, changes) returns layout and identical(layout, Layout(record, edits))
-
-  prove to_edits(record, changes) returns found and found == edits
-}
-
-proof fn replays_without(record: Record, changes: List<Change>, edits: List<Edit>, i: Int) {
-  require stand_for(record, changes, edits), are_within_limit(changes), 0 <= i < edits.size
-  require Layout(record, edits.without(i)) returns _
-  claim rearranged(record, changes.without(i)) returns layout
-    and identical(layout, Layout(record, edits.without(i)))
-
-  replays(record, changes.without(i), edits.without(i))
 }
 
 // Every layout that a test is handed is a legal one, while searching, narrowing and blaming.

@@ -49,11 +49,8 @@ TestError is Shown {
   }
 }
 
-internal spec fn is_minimal<E>(
-  test: fn(Layout) -> Bool fails E,
-  record: Record,
-  edits: [Edit],
-) -> Bool {
+// The test fails with these edits, and passes if any one of them is undone.
+spec fn is_minimal<E>(test: fn(Layout) -> Bool fails E, record: Record, edits: [Edit]) -> Bool {
   gives(test, record, edits, false)
     and every i in 0..edits.size { gives(test, record, edits.without(i), true) }
 }

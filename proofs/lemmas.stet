@@ -1,0 +1,91 @@
+// The steps that lead from the modules' own claims to those of proved.stet.
+
+part of proved
+
+// A layout that's legal for a record is legal for the description that the record was made from.
+proof fn is_allowed(description: Description, record: Record, layout: Layout, start: Layout) {
+  require description.record() returns made and identical(made, record)
+  require layout.is_of(record), start.is_of(record), is_original(record, start.placement)
+  claim description.allows(layout, start)
+
+  finds_members(layout)
+  finds_members(start)
+  members = record.catalog.members
+  prove every last in 0..members.size {
+    every first in 0..last {
+      every group in description.groups {
+        if group.has(members[first].name) and group.has(members[last].name) {
+          layout.placement.offsets[last] - layout.placement.offsets[first]
+            == members[last].offset - members[first].offset
+        }
+      }
+    }
+  } by {
+    keeps_spacing(layout, first, last)
+  }
+}
+
+// Looking a field up by its name doesn't panic, and finds that field.
+proof fn finds_members(layout: Layout) {
+  claim every i, member in layout.catalog.members {
+    layout.offset(member.name) returns _
+      and layout.size_of(member.name) returns _
+      and (layout.offset(member.name) == layout.placement.offsets[i])
+      and (layout.size_of(member.name) == member.size)
+  }
+}
+
+// If each neighbor in a run keeps its distance, so do the run's ends.
+proof fn keeps_spacing(layout: Layout, first: Int, last: Int) {
+  require 0 <= first <= last < layout.catalog.members.size
+  require every i in first + 1..last + 1 { layout.catalog.ties[i].is_joined }
+  claim layout.placement.offsets[last] - layout.placement.offsets[first]
+    == layout.catalog.members[last].offset - layout.catalog.members[first].offset
+  decreases last
+
+  if first < last { keeps_spacing(layout, first, last - 1) }
+}
+
+// Changes give the layout of whatever edits they stand for, and still do with any one left out.
+proof fn all_replay(record: Record, changes: List<Change>) {
+  claim every edits: List<Edit> {
+    if stand_for(record, changes, edits)
+        and are_within_limit(changes)
+        and Layout(record, edits) returns _ {
+      rearranged(record, changes) returns layout and identical(layout, Layout(record, edits))
+    }
+  } by {
+    replays(record, changes, edits)
+  }
+
+  claim every edits: List<Edit> {
+    every i in 0..edits.size {
+      if stand_for(record, changes, edits)
+          and are_within_limit(changes)
+          and Layout(record, edits.without(i)) returns _ {
+        rearranged(record, changes.without(i)) returns layout
+          and identical(layout, Layout(record, edits.without(i)))
+      }
+    }
+  } by {
+    replays_without(record, changes, edits, i)
+  }
+}
+
+proof fn replays(record: Record, changes: List<Change>, edits: List<Edit>) {
+  require stand_for(record, changes, edits),
+    are_within_limit(changes),
+    Layout(record, edits) returns _
+  claim rearranged(record, changes) returns layout and identical(layout, Layout(record, edits))
+
+  prove to_edits(record, changes) returns found and found == edits
+}
+
+proof fn replays_without(record: Record, changes: List<Change>, edits: List<Edit>, i: Int) {
+  require stand_for(record, changes, edits), are_within_limit(changes), 0 <= i < edits.size
+  require Layout(record, edits.without(i)) returns _
+  claim rearranged(record, changes.without(i)) returns layout
+    and identical(layout, Layout(record, edits.without(i)))
+
+  replays(record, changes.without(i), edits.without(i))
+}
