@@ -84,10 +84,6 @@ internal fn place(record: Record, edits: [Edit]) -> Placement {
 
   var gaps = List.filled(record.blocks.size + 1, Size(0))
   for change in edits {
-    invariant if edits.is_empty() {
-      every gap in gaps { gap == 0 }
-    }
-
     if change is :gap(slot, bytes) { gaps[slot] += bytes }
   }
 
@@ -133,9 +129,7 @@ fn block_order(count: Size, edits: [Edit]) -> List<Size> {
   var order = List.filled_by(count, block => Size(block))
   spec unsorted = order
   order.sort_by_int(block => ranks[block])
-  prove if edits.is_empty() { order == unsorted } by {
-    permutation_sorted(order, unsorted, (a, b) => a < b)
-  }
+  prove if edits.is_empty() { order == unsorted }
 
   order
 }

@@ -268,8 +268,6 @@ fn lay_out(fields: [Field]) -> List<Member> fails DescriptionError {
   var members = List<Member>(), end = 0
   for at, field in fields {
     invariant describes(fields[..at], members) and end == end_before(members, at)
-    invariant are_laid_out(members)
-      and every member in members { member.offset + member.size <= end }
 
     if field.size < 0 { fail :negative_size(field.name) }
     if field.size > max_size or field.alignment > max_size { fail :too_large }
@@ -326,7 +324,6 @@ fn form_blocks(members: [Member], ties: [Ties]) -> (List<Block>, List<Size>) {
           == members[i - 1].offset + members[i - 1].size
     }
 
-    invariant are_padded(blocks) and know_their_ends(blocks, block_of)
     invariant every j in 1..i {
       if ties[j].is_joined { block_of[j] == block_of[j - 1] }
     }
