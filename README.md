@@ -60,18 +60,28 @@ layout => tasks.isolated(() => reset_works(layout)) catch tasks.StopReport(_) { 
 A `Finding` has the failing `example`, its remaining `changes`, and one of `assumptions` for each change. A change is one move or one gap. An assumption is that two fields are adjacent, a fixed distance apart or in a certain order, that a field has a fixed offset, or that the record has a fixed size. It's the best fit for the verdicts that were seen, so it's likely and not certain. One of another kind, such as "this offset fits in a byte", is reported as the nearest of these.
 
 ## What's proved
-- In every layout, each field is aligned and inside the record, no two fields overlap, pinned fields are where they were, and a group's fields keep their order and spacing. That's for the fields, pins and groups that you declared. Looking up a field in a layout by its name is only tested.
-- Narrowing ends on changes whose recorded verdict is a failure, and whose recorded verdict with any one of them undone is a pass. Recording the verdicts, and putting the changes into field names for the report, are only tested.
+These hold for any description that `Record` accepts. proved.stet has the claims about descriptions and searches.
+- Every layout that your test is handed, or that `original`, `shuffled` or `rearranged` returns, is legal by what `offset`, `size_of` and `size` answer. Each field has its size, is aligned and is inside the record, and no two overlap. Pinned fields are where they were, a group's fields keep their order and spacing, and the record is no smaller than the original.
+- `read` returns just a field's bytes. `write` replaces just those, so it never damages another field.
+- With no changes you get the layout that you described, with a C compiler's offsets and size where you gave none.
+- A search is refused only if your test fails on the original. Otherwise it reports the first of the seed's arrangements that fails, as `shuffled` gives them, and returns none only if they all pass.
+- The example fails your test. Giving its `changes` to `rearranged` returns that example, and with any one of them left out, returns a layout that passes.
+- Choosing between equally likely assumptions takes at most 12 runs for each change.
+
+Where the proofs stop:
+- They're about calls that return. That a search ends, and that the package doesn't panic, are only tested.
+- Those about a search are for a test that goes by the layout alone, and has no errors of its own.
+- Replaying `changes` is proved where their gaps add up to at most 2^55 bytes, since `rearranged` refuses more.
 
 ## What's checked on every search
-Before a finding is returned, your test is run again on the example, which has to fail, and with each change undone, which has to pass. Otherwise the search fails with `:unrepeatable`. It's proved that no example gets past this check if your test passes on it, provided that the test goes by the layout alone.
+This is for a test that's flaky. Before a finding is returned, your test is run again on the example, which has to fail, and with each change undone, which has to pass. Otherwise the search fails with `:unrepeatable`.
 
 ## What's only tested
-- The same seed gives the same arrangements, and they vary in order and in gaps.
-- With no changes you get the layout that you described, and with any others, the one that a slow, plain version gives.
-- A valid description is accepted, and the search finds a failure.
-- The right assumption is named.
-- Narrowing takes few runs.
+- A seed's arrangements vary in order and in gaps, and stay the same from one version to the next.
+- Changes give the layout that a slow, plain version gives.
+- A valid description is accepted, and an invalid one gets the right error.
+- The right assumption is named, and a report says it in the right words.
+- Narrowing takes few runs, on records of up to 10,000 fields.
 
 bench/main.stet measures the package's own work, on records with pins and groups and a test with one assumption:
 
@@ -81,4 +91,4 @@ bench/main.stet measures the package's own work, on records with pins and groups
 | 1,000 | 25 µs | 19 to 41 | 10 ms |
 | 10,000 | 0.3 ms | 22 to 57 | 2 s |
 
-A failure that needs several changes at once takes about that many runs for each of them.
+A failure that needs several changes at once takes about that many runs for each of them. A limit that many small changes cross together, such as "these two fields are under 256 bytes apart", usually comes down to one change too. When it doesn't, it can take over 1,000 runs among 400 fields, and another seed is likely to do better.
