@@ -122,6 +122,23 @@ test "narrowing takes few runs when only many gaps together push two fields too 
   expect finding.assumptions == [:distance("f100", "f300", 800)]
 }
 
+test "narrowing takes few runs when an assumption only matters past a limit" {
+  finding = try explore(words(100), each(0..5), test: layout => {
+    layout.size() <= 600 or touch(layout, "f70", "f71")
+  })
+
+  expect finding.changes.size <= 2 and finding.runs - finding.index <= 60
+}
+
+test "narrowing takes few runs when many gaps together push a field too near a pinned one" {
+  record = Record(numbers(List.filled_by(200, i => "f{i}").map(name => (name[..], 4))), ["f150"])
+  finding = try explore(record, each(0..10), test: layout => {
+    (layout.offset("f150") - layout.offset("f50")).abs() >= 300
+  })
+
+  expect finding.changes.size <= 2 and finding.runs - finding.index <= 120
+}
+
 test "narrowing takes few runs for each change, when a failure needs three among 1,000 fields" {
   pairs = [("f100", "f101"), ("f500", "f501"), ("f900", "f901")]
   finding = try explore(words(1000), each(0..3), test: layout => {
