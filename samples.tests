@@ -15,7 +15,7 @@ pub fn words(count: Size) -> Record {
 }
 
 // A record of `count` fields of mixed sizes, some of which are pinned or in groups.
-pub fn random_record(edit rng: random.Rng, count: Size) -> Record {
+pub fn random_record(edit rng: random.Rng, count: Size, has_pins: Bool = true) -> Record {
   fields = List.filled_by(count, i => {
     alignment = 1 << rng.below(4)
     Field { name: "f{i}", size: alignment * rng.between(1, 2), alignment }
@@ -23,7 +23,7 @@ pub fn random_record(edit rng: random.Rng, count: Size) -> Record {
 
   var pinned = List<Str>(), groups = List<List<Str>>()
   for i, field in fields {
-    if rng.below(8) == 0 { pinned.push(field.name) }
+    if rng.below(8) == 0 and has_pins { pinned.push(field.name) }
     if i > 0 and rng.below(6) == 0 { groups.push([fields[i - 1].name, field.name]) }
   }
 
