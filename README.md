@@ -91,4 +91,4 @@ bench/main.stet measures the package's own work, on records with pins and groups
 | 1,000 | 25 µs | 19 to 41 | 10 ms |
 | 10,000 | 0.3 ms | 22 to 57 | 2 s |
 
-A failure that needs several changes at once takes about that many runs for each of them. A limit that many small changes cross together, such as "these two fields are under 256 bytes apart", usually comes down to one change too. When it doesn't, it can take over 1,000 runs among 400 fields, and another seed is likely to do better.
+A failure that needs several changes at once takes about that many runs for each of them. A limit that many small changes cross together, such as "these two fields are under 256 bytes apart", usually comes down to one change too. About 1 such search in 100 does worse, most often when two fields have to come close, or many are pinned. It can then take around 1,000 runs and keep more changes, and another seed is likely to do better.

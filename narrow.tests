@@ -2,7 +2,6 @@
 
 import random
 import ./fieldshuffle { explore, original }
-import ./record { Record }
 import ./samples { random_record }
 
 const count = 120

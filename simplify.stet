@@ -2,7 +2,7 @@
 // that matter, and not at a bystander that happened to land between them.
 
 import ./layout { Layout }
-import ./narrow { failing_prefix }
+import ./narrow { failing_prefix, stand_ins }
 import ./place { Edit, Placement, are_sound, gap_at, is_sound, place, shift_of, takes_gap }
 import ./record { Record }
 import ./trials { Trials }
@@ -42,36 +42,12 @@ internal fn condense<E>(
   claim if succeeds and are_sound(trials.record, edits) { are_sound(trials.record, result) }
 
   prefix = edits[..failing_prefix(edit trials, edits, [], test)]
-  for single in stand_ins(trials.record, prefix) {
+  width = place(trials.record, prefix).size
+  for single in stand_ins(trials.record, prefix.last_items(1), width) {
     if not trials.passes([single], test) { return [single] }
   }
 
   edits
-}
-
-// Edits that may do alone what a failing prefix does.
-fn stand_ins(record: Record, prefix: [Edit]) -> List<Edit> {
-  claim if are_sound(record, prefix) { are_sound(record, result) }
-
-  culprit = prefix.last() else return []
-  var singles: List<Edit> = [culprit]
-
-  // Two blocks can pass each other by meeting halfway, or one can go the whole way.
-  if culprit is :move(block, slot) {
-    singles.push(:move(block, if slot > block { record.blocks.size } else { 0 }))
-  }
-
-  // Many small gaps can push the size or a field over a limit, and so can one wide gap.
-  width = place(record, prefix).size
-  singles.push(gap_at(record, record.blocks.size, width))
-  if record.blocks.find_where(block => not block.is_pinned) is some(first_free) {
-    singles.push(gap_at(record, first_free, width))
-  }
-
-  // If the limit is on the distance between two fields, that gap has to be between them.
-  if culprit is :gap(slot, _) { singles.push(gap_at(record, slot, width)) }
-
-  singles
 }
 
 // Given edits that fail, returns milder ones that fail too.
