@@ -2,6 +2,7 @@ import random
 import sim
 import tasks
 import ./fieldshuffle { explore, original, rearranged, shuffled }
+import ./record { Field }
 import ./samples { Sample, Sketch, numbers, touch, words }
 
 // Checks rules 4 and 5 of NOTES.md, as a user could.
@@ -158,6 +159,19 @@ test "narrowing tries no gap that's wider than a layout that has failed" {
     if not passes { widest_failure = max(widest_failure else 0, layout.size()) }
     passes
   })
+}
+
+test "a page-aligned field doesn't lead narrowing to a limit that no arrangement comes near" {
+  fields = List.filled_by(100, i => {
+    Field { name: "f{i}", size: 4, alignment: if i == 0 { 4096 } else { 4 } }
+  })
+
+  // The old code keeps the record's size in 16 bits.
+  finding = try explore(Record(fields), each(0..5), test: layout => {
+    layout.size() < 65_536 and layout.offset("f20") < layout.offset("f70")
+  })
+
+  expect finding.assumptions == [:order("f20", "f70")]
 }
 
 test "a test that fails on the original is refused" {
