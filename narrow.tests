@@ -1,7 +1,8 @@
-// Checks rule 7 of NOTES.md on drawn tests, which rely on one thing or on either of two.
+// Checks what narrowing asks of a user, on drawn tests that rely on a size, an offset or a
+// distance.
 
 import random
-import ./fieldshuffle { explore, original }
+import ./fieldshuffle { explore, original, shuffled }
 import ./samples { random_record }
 
 const count = 120
@@ -63,4 +64,20 @@ test "narrowing takes few runs and keeps few changes, whatever a test relies on"
   expect findings >= 100
   expect long_ones <= findings / 50
   expect runs <= 45 * findings
+}
+
+test "narrowing tries no layout that's far larger than the arrangement that failed" {
+  seed = each(0..40)
+  var rng = random.new(seed)
+  record = random_record(edit rng, count, each(false, true), record_alignment: 1 << (seed % 20))
+  start = original(record)
+  relied = random_reliance(edit rng)
+  max_gap = each(1, 16)
+  var largest = 0
+  finding = explore(record, seed, max_gap: max_gap, test: layout => {
+    largest = max(largest, layout.size())
+    relied.holds(layout, start)
+  }) else return
+
+  expect largest <= 8 * shuffled(record, seed, finding.index, max_gap).size()
 }

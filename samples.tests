@@ -15,11 +15,18 @@ pub fn words(count: Size) -> Record {
 }
 
 // A record of `count` fields of mixed sizes, some of which are pinned or in groups.
-pub fn random_record(edit rng: random.Rng, count: Size, has_pins: Bool = true) -> Record {
-  fields = List.filled_by(count, i => {
+pub fn random_record(
+  edit rng: random.Rng,
+  count: Size,
+  has_pins: Bool = true,
+  record_alignment: Int = 1,
+) -> Record {
+  var fields = List.filled_by(count, i => {
     alignment = 1 << rng.below(4)
     Field { name: "f{i}", size: alignment * rng.between(1, 2), alignment }
   })
+
+  fields[0].alignment = max(fields[0].alignment, record_alignment)
 
   var pinned = List<Str>(), groups = List<List<Str>>()
   for i, field in fields {
