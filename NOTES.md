@@ -21,5 +21,5 @@
 - An arrangement is never smaller than the original.
 - Padding that the original has before a field, beyond what alignment calls for, moves with that field.
 - A field that no longer fits before a pinned one goes after it, so a gap can change the order.
-- Narrowing may trade an arrangement's changes for others that fail too, such as a gap where a move had parted two neighbors. It may try gaps wider than `max_gap`, up to the size of a failing layout.
+- Narrowing may trade an arrangement's changes for others that fail too, such as a gap where a move had parted two neighbors. It may try gaps wider than `max_gap`, and layouts a few times the size of the arrangement that failed.
 - A report names a group by its first or last field. A fixed distance from a pinned field is reported as a fixed offset.

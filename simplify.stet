@@ -7,16 +7,20 @@ import ./place { Edit, Placement, are_sound, gap_at, is_sound, place, shift_of, 
 import ./record { Record }
 import ./trials { Trials }
 
-// Restates a placement in the original order, with a gap wherever it has parted two neighbors. Each
-// gap is as wide as the record's alignment, so that no later padding swallows it. The last gap
-// comes first, since bisecting favors early edits, and a late gap moves fewer fields.
+// Restates a placement in the original order, with a gap wherever it has parted two neighbors. The
+// last gap comes first, since bisecting favors early edits, and a late gap moves fewer fields.
 internal fn as_gaps(record: Record, placement: Placement) -> List<Edit> {
   claim are_sound(record, result)
+
+  // No later padding swallows a gap as wide as the record's alignment. But if that's a page, one
+  // for each field would dwarf the placement, and could fail the test for some other reason.
+  var width = Int(record.alignment)
+  while width > 1 and width * (record.blocks.size + 1) > 2 * placement.size { width /= 2 }
 
   var gaps = List<Edit>()
   for slot in reverse 0..record.blocks.size + 1 {
     is_parted = shift_at(record, placement, slot) != shift_at(record, placement, slot - 1)
-    if is_parted and takes_gap(record, slot) { gaps.push(gap_at(record, slot, record.alignment)) }
+    if is_parted and takes_gap(record, slot) { gaps.push(gap_at(record, slot, width)) }
   }
 
   gaps
