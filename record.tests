@@ -23,6 +23,11 @@ test "a group may be listed in any order, and may repeat a name" {
   expect record.catalog.ties.map(ties => ties.is_pinned) == [false, false, false, true]
 }
 
+test "groups that share a field become one, even if each has the other's fields in between" {
+  record = Record(letters(), groups: [["a", "c"], ["b", "c"]])
+  expect record.catalog.ties.map(ties => ties.is_joined) == [false, true, true, false]
+}
+
 test "an original that couldn't exist is refused" {
   expect Record([field("a", 1), field("a", 1)]) fails :duplicate_field("a")
   expect Record([field("a", -1)]) fails :negative_size("a")
