@@ -56,3 +56,38 @@ test "a record can have 4 GiB, and no more" {
 test "any description is accepted or refused, without a panic" (fields: List<Field>, size: Int?) {
   _ = Record(fields, size: size) catch _ { return }
 }
+
+type Position = Int where 0 <= it <= 5
+
+// For each of six fields, the first one that it's linked to by a chain of groups.
+fn plain_leaders(groups: [List<Position>]) -> List<Int> {
+  var leaders = List.filled_by(6, i => Int(i))
+  for _ in 0..6 {
+    for group in groups {
+      least = group.map(i => leaders[i]).min() else continue
+      for i in group { leaders[i] = least }
+    }
+  }
+
+  leaders
+}
+
+test "groups are refused only for a real outsider, and join nothing else" (
+  drawn: List<(Position, Position, Position?)>,
+) {
+  // More groups than this would nearly always link every field.
+  groups: List<List<Position>> = drawn.first_items(4).map(((a, b, c)) => [a, b, c else a])
+  fields = List.filled_by(6, i => field("f{i}", 1))
+  names = groups.map(group => group.map(i => fields[i].name[..]))
+  leaders = plain_leaders(groups)
+  outsiders = List.filled_by(6, i => i).filter(i => {
+    leaders[..i].any(leader => leader != leaders[i] and leaders[i..].has(leader))
+  })
+
+  if outsiders.first() is some(i) {
+    expect Record(fields, groups: names) fails :interrupts_group(name) and name == "f{i}"
+  } else {
+    expect Record(fields, groups: names).catalog.ties.map(ties => ties.is_joined)
+      == List.filled_by(6, i => i > 0 and leaders[i] == leaders[i - 1])
+  }
+}
