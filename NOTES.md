@@ -15,7 +15,7 @@
 7. Narrowing takes few runs of my test, even on a large record.
 
 ## Other rules that a user would notice
-- A description is refused if its own layout breaks its constraints, or if a group has an outsider between its fields.
+- A description is refused if its own layout breaks its constraints, or if a group has an outsider between its fields. Groups that share a field count as one.
 - Alignments are powers of two, a record's size is a multiple of the largest, and the original has at most 4 GiB.
 - Fields can't overlap, so a union or a run of bit fields is described as one field. A field may have no bytes.
 - An arrangement is never smaller than the original.

@@ -1,5 +1,7 @@
 // A record's description, and the constraints that were declared for it.
 
+import graph { UnionFind }
+
 // The largest record, in bytes. It leaves room to add up any number of gaps without overflow.
 pub const max_size = 1 << 32
 
@@ -229,6 +231,7 @@ pub fn Record.new(
     ties[position_of(positions, name)].is_pinned = true
   }
 
+  var linked = UnionFind()
   for at, group in groups {
     invariant every done in groups[..at] { is_held_together(done, members, ties) }
 
@@ -237,7 +240,14 @@ pub fn Record.new(
       if group.has(member.name) { inside.has(i) }
     }
 
-    join(edit ties, members, inside)
+    join(edit ties, edit linked, inside)
+  }
+
+  // This waits for all of the groups, since a later one may take in an earlier one's outsider.
+  for i in 1..members.size {
+    if ties[i].is_joined and linked.find(i) != linked.find(i - 1) {
+      fail :interrupts_group(members[i].name)
+    }
   }
 
   alignment = members.map(member => member.alignment).max() else 1
@@ -283,20 +293,19 @@ fn lay_out(fields: [Field]) -> List<Member> fails DescriptionError {
   members
 }
 
-// Joins a group's members, given their positions in rising order.
-fn join(edit ties: [Ties], members: [Member], inside: [Size]) fails DescriptionError {
+// Links a group's members, given their positions in rising order, and joins all that they span.
+fn join(edit ties: [Ties], edit linked: UnionFind, inside: [Size]) {
   claim every i, before in old ties {
     ties[i].is_pinned == before.is_pinned and (ties[i].is_joined or not before.is_joined)
   }
 
-  claim if succeeds and inside.size > 0 {
+  claim if inside.size > 0 {
     every i in inside[0] + 1..inside[inside.size - 1] + 1 { i < ties.size and ties[i].is_joined }
   }
 
   for at in 1..inside.size {
-    next = inside[at - 1] + 1
-    if inside[at] > next { fail :interrupts_group(members[next].name) }
-    if inside[at] == next { ties[next].is_joined = true }
+    _ = linked.union(inside[at - 1], inside[at])
+    for i in inside[at - 1]..inside[at] { ties[i + 1].is_joined = true }
   }
 }
 
