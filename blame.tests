@@ -73,6 +73,14 @@ test "coming before a pinned field isn't mistaken for a fixed offset" {
   expect blamed(record, each(0..10), layout => is_kept(planted, layout)) == [planted]
 }
 
+test "a distance between fields of mixed alignments isn't mistaken for a fixed offset" {
+  var fields = numbers([("a", 1), ("b", 2), ("pin", 1), ("first", 4), ("wide", 8), ("last", 1)])
+  fields[3].size = 8
+  planted = Assumption.distance("first", "last", 16)
+  expect blamed(Record(fields, ["pin"]), each(0..10), layout => is_kept(planted, layout))
+    == [planted]
+}
+
 test "on random records, what's named means the same as what was assumed" {
   seed = each(0..100)
   var rng = random.new(seed)
