@@ -104,6 +104,25 @@ test "on random records, what's named means the same as what was assumed" {
   }
 }
 
+test "on small records, what's assumed of any two fields is named" {
+  seed = each(0..1000)
+  var rng = random.new(seed)
+  record = random_record(edit rng, 9)
+  start = original(record)
+  layouts = List.filled_by(50, index => shuffled(record, seed, index))
+  for second in 1..9 {
+    for first in 0..second {
+      (a, b) = ("f{first}", "f{second}")
+      for planted in [Assumption.distance(a, b, start.offset(b) - start.offset(a)), :order(a, b)] {
+        finding = explore(record, seed, test: layout => is_kept(planted, layout)) else continue
+        for named in finding.assumptions {
+          expect layouts.all(layout => is_kept(named, layout) == is_kept(planted, layout))
+        }
+      }
+    }
+  }
+}
+
 test "one assumption takes few runs, however many ties the pinned fields leave" {
   seed = each(0..8)
   var rng = random.new(seed)
