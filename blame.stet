@@ -135,6 +135,9 @@ fn probes(record: Record, involved: [Size]) -> List<Edit> {
     block = record.blocks[index]
     if block.is_pinned { continue }
     edits.extend([gap_at(record, index, 1), :move(index, 0), :move(index, record.blocks.size)])
+
+    // Padding can swallow part of a nudge, but this gap moves the later blocks just as far.
+    edits.push(gap_at(record, index, record.alignment))
     for later in involved {
       if later > index {
         edits.push(gap_at(record, index, record.blocks[later].end() - block.start))
