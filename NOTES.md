@@ -2,8 +2,10 @@
 
 ## Open questions about the spec
 - **May the fields of an inseparable group change places among themselves?** We assume not. A group moves as one piece, and keeps its order and its padding, since that's the safer reading.
-- **May an arrangement be larger than the original?** We assume so, since gaps need room, and a record's size isn't among the spec's constraints. A test that relies on the size has that reported as an assumption.
+- **May an arrangement be larger than the original?** We assume so, since gaps need room, and a record's size isn't among the spec's constraints. A test that relies on the size has that reported as an assumption. There's no way to declare it, so until the code is mended, it usually hides the test's other assumptions.
 - **What is one change?** We take it to be one field or group that's moved to another place in the order, or one gap. The fields that slide along to make room aren't changes of their own. So undoing a change is always legal.
+- **How likely must an assumption be?** We spend at most 12 runs on choosing between suspects, and then name the simplest. A distance that spans pinned fields often needs more: with one field in eight pinned, it's misnamed 8% of the time among 30 fields, and about 80% among 400. More runs would mend that. So would moving half of the suspects in each run, but that blames bystanders when a test relies on two things.
+- **Is "few test runs" a limit, or what's usual?** We take it to be what's usual. README.md has the exceptions. A limit would mean giving up on some searches, since the example has to be minimal too.
 
 ## Rules that must always hold
 1. My test is never given a layout that breaks what I declared. Each field is aligned, pinned fields stay where they are, and groups stay together.

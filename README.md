@@ -57,7 +57,12 @@ layout => tasks.isolated(() => reset_works(layout)) catch tasks.StopReport(_) { 
 | `layout.size()`, `offset(name)`, `size_of(name)` | Say where things are. |
 | `layout.blank()`, `read(bytes, name)`, `write(edit bytes, name, value)` | Make a record's bytes, and reach a field in them. |
 
-A `Finding` has the failing `example`, its remaining `changes`, and one of `assumptions` for each change. A change is one move or one gap. An assumption is that two fields are adjacent, a fixed distance apart or in a certain order, that a field has a fixed offset, or that the record has a fixed size. It's the best fit for the verdicts that were seen, so it's likely and not certain. One of another kind, such as "this offset fits in a byte", is reported as the nearest of these.
+A `Finding` has the failing `example`, its remaining `changes`, and one of `assumptions` for each change. A change is one move or one gap. An assumption is that two fields are adjacent, a fixed distance apart or in a certain order, that a field has a fixed offset, or that the record has a fixed size. One of another kind, such as "this offset fits in a byte", is reported as the nearest of these.
+
+The example and its changes are certain, but an assumption is only the best fit for the verdicts that were seen. It can be of the wrong kind, or name the wrong fields, mostly in these cases:
+- Your code relies on the distance between two fields that have a pinned field, and many others, between them.
+- It relies on several things at once, or on something of another kind.
+- It relies on the order of a field that has no bytes.
 
 ## What's proved
 These hold for any description that `Record` accepts. proved.stet has the claims about descriptions and searches.
@@ -80,8 +85,8 @@ This is for a test that's flaky. Before a finding is returned, your test is run 
 - A seed's arrangements vary in order and in gaps, and stay the same from one version to the next.
 - Changes give the layout that a slow, plain version gives.
 - A valid description is accepted, and an invalid one gets the right error.
-- The right assumption is named, and a report says it in the right words.
-- Narrowing takes few runs, on records of up to 10,000 fields.
+- The right assumption is named, apart from the cases above, and a report says it in the right words.
+- Narrowing takes few runs, on records of up to 10,000 fields, and tries no layout that's far larger than the one that failed.
 
 bench/main.stet measures the package's own work, on records with pins and groups and a test with one assumption:
 
@@ -90,5 +95,7 @@ bench/main.stet measures the package's own work, on records with pins and groups
 | 20 | 1 µs | 14 to 18 | under 0.1 ms |
 | 1,000 | 25 µs | 19 to 41 | 10 ms |
 | 10,000 | 0.3 ms | 22 to 57 | 2 s |
+
+The time to explain a failure grows with the square of the number of fields, or faster, and is about a minute at 40,000.
 
 A failure that needs several changes at once takes about that many runs for each of them. A limit that many small changes cross together, such as "these two fields are under 256 bytes apart", usually comes down to one change too. About 1 such search in 100 does worse, most often when two fields have to come close, or many are pinned. It can then take around 1,000 runs and keep more changes, and another seed is likely to do better.
