@@ -65,7 +65,7 @@ internal fn bisect<E>(
 
     left = failing_prefix(edit trials, edits[..left], needed, test) - 1
     prove edits[..left + 1] + needed == edits[..left] + ([edits[left]] + needed)
-    needed.insert(0, edits[left])
+    needed = [edits[left]] + needed
     needed = merge_culprits(edit trials, edits[..left], needed, width, test)
   }
 
