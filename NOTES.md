@@ -1,11 +1,7 @@
 # Notes
 
 ## Open questions about the spec
-- **May the fields of an inseparable group change places among themselves?** We assume not. A group moves as one piece, and keeps its order and its padding, since that's the safer reading.
-- **May an arrangement be larger than the original?** We assume so, since gaps need room, and a record's size isn't among the spec's constraints. A test that relies on the size has that reported as an assumption. There's no way to declare it, so until the code is mended, it usually hides the test's other assumptions.
-- **What is one change?** We take it to be one field or group that's moved to another place in the order, or one gap. The fields that slide along to make room aren't changes of their own. So undoing a change is always legal.
 - **How likely must an assumption be?** We spend at most 12 runs on choosing between suspects, and then name the simplest. A distance that spans pinned fields often needs more: with one field in eight pinned, it's misnamed 8% of the time among 30 fields, and about 80% among 400. More runs would mend that. So would moving half of the suspects in each run, but that blames bystanders when a test relies on two things.
-- **Is "few test runs" a limit, or what's usual?** We take it to be what's usual. README.md has the exceptions. A limit would mean giving up on some searches, since the example has to be minimal too.
 
 ## Rules that must always hold
 1. My test is never given a layout that breaks what I declared. Each field is aligned, pinned fields stay where they are, and groups stay together.
@@ -14,13 +10,15 @@
 4. The example that's reported really fails my test.
 5. If I undo any one of the example's changes, my test passes.
 6. With no changes, I get exactly the layout that I described.
-7. Narrowing takes few runs of my test, even on a large record.
+7. Narrowing usually takes few runs of my test, even on a large record. That isn't a limit, and a search never gives up to save runs.
 
 ## Other rules that a user would notice
 - A description is refused if its own layout breaks its constraints, or if a group has an outsider between its fields. Groups that share a field count as one.
 - Alignments are powers of two, a record's size is a multiple of the largest, and the original has at most 4 GiB.
 - Fields can't overlap, so a union or a run of bit fields is described as one field. A field may have no bytes.
-- An arrangement is never smaller than the original.
+- A group moves as one piece, and keeps its order and its padding.
+- An arrangement may be larger than the original, and is never smaller. A size can't be declared, so a test that relies on it has that reported as an assumption, which usually hides the test's others.
+- A change is one move, of a field or a group, or one gap. The fields that slide along to make room aren't changes of their own, so undoing a change is always legal.
 - Padding that the original has before a field, beyond what alignment calls for, moves with that field.
 - A field that no longer fits before a pinned one goes after it, so a gap can change the order.
 - Narrowing may trade an arrangement's changes for others that fail too, such as a gap where a move had parted two neighbors. It may try gaps wider than `max_gap`, and layouts a few times the size of the arrangement that failed.
