@@ -81,6 +81,34 @@ test "a distance between fields of mixed alignments isn't mistaken for a fixed o
     == [planted]
 }
 
+test "a distance across a pinned field is named by its own two ends" {
+  planted = Assumption.distance("f2", "f28", 104)
+  expect blamed(words(30, [15]), each(0..20), layout => is_kept(planted, layout)) == [planted]
+}
+
+test "a distance across a pinned field isn't mistaken for an offset, or an offset for it" {
+  planted = each(Assumption.distance("f0", "f31", 124), :offset("f31", 124))
+  expect blamed(words(60, [30]), each(0..10), layout => is_kept(planted, layout)) == [planted]
+}
+
+test "a distance across many pinned fields is named within 80 runs" {
+  record = words(400, List.filled_by(50, i => i * 8))
+  planted = Assumption.distance("f100", "f300", 800)
+  finding = try explore(record, each(0..10), test: layout => is_kept(planted, layout))
+  expect finding.assumptions == [planted] and finding.runs - finding.index <= 80
+}
+
+test "of two assumptions about a record with a pinned field, only a real one is named" {
+  planted: List<Assumption> = if each(true, false) {
+    [:distance("f2", "f10", 32), :distance("f20", "f28", 32)]
+  } else {
+    [:adjacent("f3", "f4"), :order("f18", "f25")]
+  }
+
+  found = blamed(words(30, [15]), each(0..10), layout => planted.all(one => is_kept(one, layout)))
+  expect found.all(named => planted.has(named))
+}
+
 test "on random records, what's named means the same as what was assumed" {
   seed = each(0..100)
   var rng = random.new(seed)

@@ -10,8 +10,9 @@ pub fn numbers(fields: [(Str, Int)]) -> List<Field> {
 }
 
 // A record of `count` four-byte fields, called f0, f1 and so on.
-pub fn words(count: Size) -> Record {
-  Record(List.filled_by(count, i => Field { name: "f{i}", size: 4, alignment: 4 }))
+pub fn words(count: Size, pinned: [Int] = []) -> Record {
+  fields = List.filled_by(count, i => Field { name: "f{i}", size: 4, alignment: 4 })
+  Record(fields, pinned.map(i => fields[i].name[..]))
 }
 
 // A record of `count` fields of mixed sizes, some of which are pinned or in groups.
