@@ -1,7 +1,7 @@
 import random
 import ./assumption { Assumption }
 import ./fieldshuffle { explore, original, shuffled }
-import ./samples { numbers, random_record, words }
+import ./samples { Sample, Sketch, Tie, numbers, random_record, words }
 
 // What each assumption means, in the terms of a user's test.
 fn is_kept(assumption: Assumption, layout: Layout) -> Bool {
@@ -165,4 +165,115 @@ test "one assumption takes few runs, however many ties the pinned fields leave" 
 
   finding = explore(record, seed, test: layout => is_kept(planted, layout)) else return
   expect finding.changes.size == 1 and finding.runs - finding.index <= 55
+}
+
+// A description of any kind, with padding, groups and fields that have no bytes. From none to a
+// third of its fields are pinned.
+fn random_sample(edit rng: random.Rng, count: Size) -> Sample {
+  pins_in_30 = [0, 1, 4, 10][rng.below(4)]
+  Sample(List.filled_by(count, _ => {
+    tie: Tie = if rng.below(30) < pins_in_30 {
+      :pinned
+    } else if rng.below(6) == 0 {
+      :joined
+    } else {
+      :free
+    }
+
+    Sketch { size: rng.below(10), power: rng.below(5), skipped: rng.below(4), tie }
+  }))
+}
+
+// What a field moves with: the first field of its group, or none if it can't move.
+fn Sample.anchor(self, name: Str) -> Int? {
+  at = @fields.find_where(field => field.name == name) else panic("no field is called {name}")
+  var first = Int(at), last = Int(at)
+  while @is_joined(first) { first -= 1 }
+  while last + 1 < @fields.size and @is_joined(last + 1) { last += 1 }
+  for i in first..=last {
+    if @is_pinned(i) { return none }
+  }
+
+  first
+}
+
+// Two distances or offsets of the original mean the same if they tie the same anchors together.
+fn Sample.anchors(self, assumption: Assumption) -> Set<Int?> {
+  match assumption {
+    :adjacent(a, b) | :distance(a, b, _) => Set.of([@anchor(a), @anchor(b)])
+    :offset(a, _) => Set.of([@anchor(a), none])
+    :order(_, _) | :size(_) => Set()
+  }
+}
+
+// What a drawn test relies on.
+type Kind = adjacent | distance | order | offset
+
+fn random_assumption(edit rng: random.Rng, kind: Kind, start: Layout, count: Int) -> Assumption {
+  first = rng.below(count - 1)
+  (a, b) = ("f{first}", "f{rng.between(first + 1, count - 1)}")
+  match kind {
+    :adjacent => :adjacent(a, "f{first + 1}")
+    :distance => :distance(a, b, start.offset(b) - start.offset(a))
+    :order => :order(a, b)
+    :offset => :offset(b, start.offset(b))
+  }
+}
+
+test "on any record, the one distance that a test relies on is named within 80 runs" {
+  (count, draws) = each((3, 300), (12, 300), (60, 300), (400, 20))
+  seed = each(0..draws)
+  var rng = random.new(seed)
+  sample = random_sample(edit rng, count)
+  record = sample.record()
+  planted = random_assumption(edit rng, :distance, original(record), count)
+  finding = explore(record, seed, test: layout => is_kept(planted, layout)) else return
+
+  expect finding.runs - finding.index <= 80
+  for named in finding.assumptions {
+    expect is_kept(named, original(record)) and sample.anchors(named) == sample.anchors(planted)
+  }
+}
+
+// Counts the searches out of 100 that blame a bystander, and the runs that they all take.
+fn tally(record: Record, kinds: [Kind]) -> (Int, Int) {
+  start = original(record)
+  layouts = List.filled_by(100, index => shuffled(record, 0, index))
+  var bystanders = 0, runs = 0
+  for seed in 0..100 {
+    var rng = random.new(seed)
+    planted = kinds.map(kind => random_assumption(edit rng, kind, start, record.blocks.size))
+    finding =
+      explore(record, seed, test: layout => planted.all(one => is_kept(one, layout))) else continue
+
+    are_real = finding.assumptions.all(named => planted.any(one => {
+      layouts.all(layout => is_kept(named, layout) == is_kept(one, layout))
+    }))
+
+    bystanders += Int(not are_real)
+    runs += finding.runs - finding.index
+  }
+
+  (bystanders, runs)
+}
+
+// The limits in these two tests were measured, and may only come down. They keep a surer name for
+// one distance from coming at other users' expense.
+test "a test with two assumptions gets a bystander blamed no more often than it has been" {
+  (kinds, limit) = each(
+    ([Kind.adjacent, :adjacent], 3),
+    ([Kind.adjacent, :order], 1),
+    ([Kind.distance, :distance], 48),
+    ([Kind.distance, :order], 23),
+    ([Kind.offset, :offset], 46),
+  )
+
+  (bystanders, _) = tally(words(60, [10, 30, 45]), kinds)
+  expect bystanders <= limit
+}
+
+test "a record with no pins takes no more runs than it has" {
+  (kind, limit) = each((Kind.adjacent, 1483), (:distance, 2050), (:order, 2107), (:offset, 2316))
+  (bystanders, runs) = tally(words(60), [kind])
+  expect bystanders == 0 and runs <= limit
 }
