@@ -1,7 +1,7 @@
 # Notes
 
 ## Open questions about the spec
-- **How likely must an assumption be?** We spend at most 12 runs on choosing between suspects, and then name the simplest. A distance that spans pinned fields often needs more: with one field in eight pinned, it's misnamed 8% of the time among 30 fields, and about 80% among 400. More runs would mend that. So would moving half of the suspects in each run, but that blames bystanders when a test relies on two things.
+None.
 
 ## Rules that must always hold
 1. My test is never given a layout that breaks what I declared. Each field is aligned, pinned fields stay where they are, and groups stay together.
@@ -11,6 +11,7 @@
 5. If I undo any one of the example's changes, my test passes.
 6. With no changes, I get exactly the layout that I described.
 7. Narrowing usually takes few runs of my test, even on a large record. That isn't a limit, and a search never gives up to save runs.
+8. When my test relies on one fixed distance and nothing else, the report names that distance, or something that holds in just the same arrangements. The right name is worth more runs. When it relies on several things, the name is only a best fit.
 
 ## Other rules that a user would notice
 - A description is refused if its own layout breaks its constraints, or if a group has an outsider between its fields. Groups that share a field count as one.

@@ -59,9 +59,8 @@ layout => tasks.isolated(() => reset_works(layout)) catch tasks.StopReport(_) { 
 
 A `Finding` has the failing `example`, its remaining `changes`, and one of `assumptions` for each change. A change is one move or one gap. An assumption is that two fields are adjacent, a fixed distance apart or in a certain order, that a field has a fixed offset, or that the record has a fixed size. One of another kind, such as "this offset fits in a byte", is reported as the nearest of these.
 
-The example and its changes are certain, but an assumption is only the best fit for the verdicts that were seen. It can be of the wrong kind, or name the wrong fields, mostly in these cases:
-- Your code relies on the distance between two fields that have a pinned field, and many others, between them.
-- It relies on several things at once, or on something of another kind.
+The example and its changes are certain. If your test relies on one fixed distance and nothing else, the report names that distance, whatever is pinned between its two fields, or one that holds in just the same arrangements. Otherwise an assumption is only the best fit for the verdicts that were seen. It can be of the wrong kind, or name the wrong fields, mostly in these cases:
+- Your code relies on several things at once, or on something of another kind.
 - It relies on the order of a field that has no bytes.
 
 ## What's proved
@@ -71,7 +70,7 @@ These hold for any description that `Record` accepts. proved.stet has the claims
 - With no changes you get the layout that you described, with a C compiler's offsets and size where you gave none.
 - A search is refused only if your test fails on the original. Otherwise it reports the first of the seed's arrangements that fails, as `shuffled` gives them, and returns none only if they all pass.
 - The example fails your test. Giving its `changes` to `rearranged` returns that example, and with any one of them left out, returns a layout that passes.
-- Choosing between equally likely assumptions takes at most 12 runs for each change.
+- Choosing between equally likely assumptions takes at most 12 runs for each change, and 2 × (b + 1) more in all, where b is the number of binary digits in the number of fields. For one change, that's 32 runs among 400 fields, and 42 among 10,000.
 
 Where the proofs stop:
 - They're about calls that return. That a search ends, and that the package doesn't panic, are only tested.
@@ -86,6 +85,7 @@ This is for a test that's flaky. Before a finding is returned, your test is run 
 - Changes give the layout that a slow, plain version gives.
 - A valid description is accepted, and an invalid one gets the right error.
 - The right assumption is named, apart from the cases above, and a report says it in the right words.
+- A test with one fixed distance has it named within 80 runs of the first failure among 400 fields, and 120 among 10,000.
 - Narrowing takes few runs, on records of up to 10,000 fields, and tries no layout that's far larger than the one that failed.
 
 bench/main.stet measures the package's own work, on records with pins and groups and a test with one assumption:
@@ -94,7 +94,7 @@ bench/main.stet measures the package's own work, on records with pins and groups
 |-:|-:|-:|-:|
 | 20 | 1 µs | 14 to 18 | under 0.1 ms |
 | 1,000 | 25 µs | 19 to 41 | 10 ms |
-| 10,000 | 0.3 ms | 22 to 57 | 2 s |
+| 10,000 | 0.3 ms | 22 to 58 | 2 s |
 
 The time to explain a failure grows with the square of the number of fields, or faster, and is about a minute at 40,000.
 

@@ -50,6 +50,9 @@ internal fn Fact.blocks(self) -> List<Size> {
   }
 }
 
+// An offset is a distance too, from the record's start or from any pinned block.
+internal fn Fact.is_distance(self) -> Bool { self is :distance(_, _) | :offset(_) }
+
 internal fn Fact.named(self, record: Record) -> Assumption {
   match self {
     :distance(a, b) => spacing(record.last_member(a), record.first_member(b))

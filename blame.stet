@@ -2,6 +2,7 @@
 // are the facts that the example breaks, and the evidence is every verdict that narrowing got.
 
 import ./assumption { Fact, each_fact }
+import ./isolate { sole_cause }
 import ./layout { Layout }
 import ./narrow { without }
 import ./place { Edit, gap_at, place, takes_gap }
@@ -16,7 +17,7 @@ internal fn blame<E>(
   test: fn(Layout) -> Bool fails E,
 ) -> List<Fact> fails E {
   gather_evidence(edit trials, edits, test)
-  likeliest(trials, edits).map(tied => break_tie(edit trials, tied, test))
+  choose(edit trials, likeliest(trials, edits), test)
 }
 
 // One edit breaks many facts at once. A few more runs clear most of them.
@@ -29,7 +30,7 @@ fn gather_evidence<E>(edit trials: Trials, edits: [Edit], test: fn(Layout) -> Bo
 
   // How early a gap can come and still fail shows what the field after it is measured from. These
   // gaps are wide enough to carry everything past the pinned fields, which would otherwise part
-  // them.
+  // them. The holes that those leave close up, so this says nothing of a distance across one.
   for index, change in edits {
     :gap(slot, _) = change else continue
     var earlier = List<Edit>()
@@ -49,6 +50,8 @@ fn gather_evidence<E>(edit trials: Trials, edits: [Edit], test: fn(Layout) -> Bo
 // - how many runs broke it and passed. This finds the nearest fact when none is exactly right.
 type Doubt = (Bool, Int, Int)
 
+const no_doubt: Doubt = (false, 0, 0)
+
 fn doubt(trials: Trials, fact: Fact) -> Doubt {
   var passes = 0, failures = 0
   for placement, passed in trials.verdicts {
@@ -61,7 +64,7 @@ fn doubt(trials: Trials, fact: Fact) -> Doubt {
 }
 
 // The facts that share the lowest rank so far.
-type Lead { facts: List<Fact> = [], rank: (Bool, Doubt) = (false, (false, 0, 0)) }
+type Lead { facts: List<Fact> = [], rank: (Bool, Doubt) = (false, no_doubt) }
 
 fn Lead.offer(edit self, fact: Fact, rank: (Bool, Doubt)) {
   if @facts.is_empty() or rank < @rank {
@@ -90,15 +93,39 @@ fn likeliest(trials: Trials, edits: [Edit]) -> List<List<Fact>> {
   leads.map(lead => lead.facts)
 }
 
-// Pinned fields can leave a tie for every field in the record, and a run may settle only one. Past
-// this many, a surer guess isn't worth the user's test runs.
+// Picks one of each edit's suspects. Small probes come first, since they seldom disturb a test's
+// other assumptions. If they leave a distance or an offset in doubt, large ones settle it.
+fn choose<E>(
+  edit trials: Trials,
+  suspects: [List<Fact>],
+  test: fn(Layout) -> Bool fails E,
+) -> List<Fact> fails E {
+  // The numbers are written out, so that raising the limit means changing this promise too.
+  claim trials.runs
+    <= old trials.runs + 12 * suspects.size + 2 * trials.record.catalog.members.size.bit_width() + 2
+
+  var guesses = List<Fact>()
+  for at, tied in suspects {
+    invariant trials.runs <= old trials.runs + 12 * at
+
+    guesses.push(break_tie(edit trials, tied, test))
+  }
+
+  // A fact that explains every verdict is among the suspects of every edit.
+  fitting = suspects[0].filter(fact => doubt(trials, fact) == no_doubt)
+  if guesses.all(guess => fitting == [guess]) { return guesses }
+  sole = sole_cause(edit trials, fitting, guesses[0], test) else return guesses
+  List.filled(guesses.size, sole)
+}
+
+// Pinned fields can leave a tie for every field in the record, and a small probe may settle only
+// one. Past this many, the rest are left to `sole_cause`.
 const max_ties = 12
 
 // Settles each tie by running a layout that breaks just one of the two facts. In a tie that's left,
 // the simpler fact wins.
 fn break_tie<E>(edit trials: Trials, tied: [Fact], test: fn(Layout) -> Bool fails E) -> Fact
     fails E {
-  // The number is written out, so that raising the limit means changing this promise too.
   claim trials.runs <= old trials.runs + 12
 
   var leader = tied[0], ties = 0

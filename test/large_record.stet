@@ -2,9 +2,12 @@
 
 import ../fieldshuffle { Assumption, Field, Layout, Record, explore }
 
-const max_runs = 60
-
-fn is_quick(record: Record, planted: Assumption, test: fn(Layout) -> Bool) -> Bool {
+fn is_quick(
+  record: Record,
+  planted: Assumption,
+  max_runs: Int = 60,
+  test: fn(Layout) -> Bool,
+) -> Bool {
   finding = explore(record, seed: 1, test: test) else panic("no arrangement failed")
   Console.print("{finding.assumptions} in {finding.runs} runs")
   finding.assumptions == [planted] and finding.runs <= max_runs
@@ -14,14 +17,17 @@ fn main() -> u8 {
   fields = List.filled_by(10_000, i => Field { name: "f{i}", size: 4, alignment: 4 })
   record = Record(fields, pinned: List.filled_by(200, i => fields[i * 50].name[..]))
   outcomes = [
-    is_quick(record, :adjacent("f7501", "f7502"), layout => {
+    is_quick(record, :adjacent("f7501", "f7502"), test: layout => {
       layout.offset("f7501") + 4 == layout.offset("f7502")
     }),
-    is_quick(record, :order("f2501", "f7501"), layout => {
+    is_quick(record, :distance("f2501", "f7501", 20_000), max_runs: 120, test: layout => {
+      layout.offset("f2501") + 20_000 == layout.offset("f7501")
+    }),
+    is_quick(record, :order("f2501", "f7501"), test: layout => {
       layout.offset("f2501") < layout.offset("f7501")
     }),
-    is_quick(record, :offset("f7501", 30_004), layout => layout.offset("f7501") == 30_004),
-    is_quick(record, :size(40_000), layout => layout.size() == 40_000),
+    is_quick(record, :offset("f7501", 30_004), test: layout => layout.offset("f7501") == 30_004),
+    is_quick(record, :size(40_000), test: layout => layout.size() == 40_000),
   ]
 
   if outcomes.has(false) { 1 } else { 0 }
