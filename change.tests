@@ -1,4 +1,5 @@
 import ./fieldshuffle { original, rearranged }
+import ./record { Field }
 import ./samples { Sample, Sketch, numbers }
 
 fn header() -> Record {
@@ -41,6 +42,15 @@ test "a change that can't be made is refused" {
   expect rearranged(header(), [:gap_before("magic", 4)]) fails :pinned("magic")
   expect rearranged(header(), [:move_before("sum", "knid")]) fails :unknown_field("knid")
   expect rearranged(header(), [:gap_at_end(1 << 55), :gap_at_end(1)]) fails :too_large
+}
+
+fn lone_byte() -> Record { Record([Field { name: "a", size: 1, alignment: 1 << 32 }]) }
+
+test "a gap counts toward the limit at its width once it's rounded up" {
+  wide = (1 << 55) - (1 << 32)
+  expect rearranged(lone_byte(), [:gap_at_end(wide), :gap_at_end(1)]).size()
+    == (1 << 55) + (1 << 32)
+  expect rearranged(lone_byte(), [:gap_at_end(wide + 1), :gap_at_end(1)]) fails :too_large
 }
 
 // The plain version works on runs of fields, and tries each offset in turn.
