@@ -47,6 +47,10 @@ spec fn gap_bytes(change: Change) -> Int {
   if change is :gap_before(_, bytes) | :gap_at_end(bytes) { bytes } else { 0 }
 }
 
+spec fn width_of(change: Edit) -> Int {
+  if change is :gap(_, bytes) { bytes } else { 0 }
+}
+
 // Each change stands for the edit in the same position.
 internal spec fn stand_for(record: Record, changes: [Change], edits: [Edit]) -> Bool {
   changes.size == edits.size
@@ -60,6 +64,9 @@ internal fn to_edits(record: Record, changes: [Change]) -> List<Edit> fails Chan
       and every change in changes { to_edit(record, change) returns _ } {
     succeeds
   }
+
+  // Whatever was asked for, the gaps that get laid out are too narrow to overflow.
+  claim if succeeds { result.sum(width_of) <= 1 << 55 }
 
   var edits = List<Edit>(), gaps = 0
   for at, change in changes {

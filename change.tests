@@ -53,6 +53,42 @@ test "a gap counts toward the limit at its width once it's rounded up" {
   expect rearranged(lone_byte(), [:gap_at_end(wide + 1), :gap_at_end(1)]) fails :too_large
 }
 
+type Exponent = Int where 0 <= it <= 32
+type Slack = Int where -2 <= it <= 2
+
+test "gaps are refused just when their rounded widths pass the limit, and never panic" (
+  powers: (Exponent, Exponent),
+  drawn: List<(u8, u32)>,
+  filled: u8,
+  slack: Slack,
+  is_huge: Bool,
+) {
+  // The group moves by its second field's alignment, and the record's end by the largest.
+  (single, grouped) = (1 << powers.0, 1 << powers.1)
+  fields = [("a", single), ("b", 1), ("c", grouped)].map(((name, alignment)) => {
+    Field { name, size: 0, alignment }
+  })
+
+  record = Record(fields, groups: [["b", "c"]])
+  steps = [single, grouped, max(single, grouped)]
+  var gaps = drawn.map(((spot, bytes)) => (Int(spot) % 3, Int(bytes) % 5 * bytes))
+  room = (1 << 55) - gaps.sum(((spot, bytes)) => bytes.round_up(steps[spot]))
+
+  // One more gap brings the total close to the limit, or is about as wide as a gap can be.
+  last = if is_huge { (1 << 56) - slack.abs() } else { room + slack }
+  gaps.insert(Int(filled) % (gaps.size + 1), (Int(filled) % 3, last))
+  changes = gaps.map(((spot, bytes)) => {
+    if spot == 2 { Change.gap_at_end(bytes) } else { Change.gap_before(fields[spot].name, bytes) }
+  })
+
+  total = gaps.sum(((spot, bytes)) => bytes.round_up(steps[spot]))
+  if total > 1 << 55 {
+    expect rearranged(record, changes) fails :too_large
+  } else {
+    expect rearranged(record, changes).size() >= total
+  }
+}
+
 // The plain version works on runs of fields, and tries each offset in turn.
 data Run { fields: List<Int>, is_pinned: Bool, gap: Int = 0 }
 
