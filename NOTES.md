@@ -12,6 +12,7 @@ None.
 6. With no changes, I get exactly the layout that I described.
 7. Narrowing usually takes few runs of my test, even on a large record. That isn't a limit, and a search never gives up to save runs.
 8. When my test relies on one fixed distance and nothing else, the report names that distance, or something that holds in just the same arrangements. The right name is worth more runs. When it relies on several things, the name is only a best fit.
+9. Gaps that are too wide get me an error, and never a panic. Each counts toward the limit of 2^55 bytes at its width once it's rounded up for alignment.
 
 ## Other rules that a user would notice
 - A description is refused if its own layout breaks its constraints, or if a group has an outsider between its fields. Groups that share a field count as one.

@@ -53,7 +53,7 @@ layout => tasks.isolated(() => reset_works(layout)) catch tasks.StopReport(_) { 
 | `explore(record, seed, tries, max_gap, test)` | Runs the test on the original and on `tries` arrangements (100), with gaps of up to `max_gap` bytes (16) before alignment. Returns a `Finding`, or none if they all pass. It fails if the original doesn't pass, or if the test is caught giving two verdicts on one layout. |
 | `original(record)` | Returns the layout that you described. |
 | `shuffled(record, seed, index, max_gap)` | Returns one of a seed's arrangements. |
-| `rearranged(record, changes)` | Returns the layout for changes such as `[:gap_before("received", 4)]`, so that you can keep an example as a regression test. |
+| `rearranged(record, changes)` | Returns the layout for changes such as `[:gap_before("received", 4)]`, so that you can keep an example as a regression test. It fails with `:too_large` if the gaps add up to more than 2^55 bytes, once each is rounded up for alignment. |
 | `layout.size()`, `offset(name)`, `size_of(name)` | Say where things are. |
 | `layout.blank()`, `read(bytes, name)`, `write(edit bytes, name, value)` | Make a record's bytes, and reach a field in them. |
 
@@ -70,12 +70,13 @@ These hold for any description that `Record` accepts. proved.stet has the claims
 - With no changes you get the layout that you described, with a C compiler's offsets and size where you gave none.
 - A search is refused only if your test fails on the original. Otherwise it reports the first of the seed's arrangements that fails, as `shuffled` gives them, and returns none only if they all pass.
 - The example fails your test. Giving its `changes` to `rearranged` returns that example, and with any one of them left out, returns a layout that passes.
+- `rearranged` never lays out more than 2^55 bytes of gaps. Within that limit, it only refuses a change that names an unknown field, or would move a pinned one.
 - Choosing between equally likely assumptions takes at most 12 runs for each change, and 2 × (b + 1) more in all, where b is the number of binary digits in the number of fields. For one change, that's 32 runs among 400 fields, and 42 among 10,000.
 
 Where the proofs stop:
 - They're about calls that return. That a search ends, and that the package doesn't panic, are only tested.
 - Those about a search are for a test that goes by the layout alone, and has no errors of its own.
-- Replaying `changes` is proved where their gaps add up to at most 2^55 bytes, since `rearranged` refuses more.
+- Replaying `changes` is proved where their gaps, rounded up for alignment, add up to at most 2^55 bytes, since `rearranged` refuses more.
 
 ## What's checked on every search
 This is for a test that's flaky. Before a finding is returned, your test is run again on the example, which has to fail, and with each change undone, which has to pass. Otherwise the search fails with `:unrepeatable`.

@@ -41,10 +41,13 @@ ChangeError is Shown {
 const max_gaps = 1 << 55
 
 // The gaps aren't so wide that `rearranged` would refuse them.
-internal spec fn are_within_limit(changes: [Change]) -> Bool { changes.sum(gap_bytes) <= 1 << 55 }
+internal spec fn are_within_limit(record: Record, changes: [Change]) -> Bool {
+  changes.sum(change => gap_bytes(record, change)) <= 1 << 55
+}
 
-spec fn gap_bytes(change: Change) -> Int {
-  if change is :gap_before(_, bytes) | :gap_at_end(bytes) { bytes } else { 0 }
+// A gap's width once it's rounded up for alignment.
+spec fn gap_bytes(record: Record, change: Change) -> Int {
+  if to_edit(record, change) returns found { width_of(found) } else { 0 }
 }
 
 spec fn width_of(change: Edit) -> Int {
@@ -60,7 +63,7 @@ internal spec fn stand_for(record: Record, changes: [Change], edits: [Edit]) -> 
 internal fn to_edits(record: Record, changes: [Change]) -> List<Edit> fails ChangeError {
   claim never panics
   claim if succeeds { stand_for(record, changes, result) }
-  claim if are_within_limit(changes)
+  claim if are_within_limit(record, changes)
       and every change in changes { to_edit(record, change) returns _ } {
     succeeds
   }
@@ -70,14 +73,20 @@ internal fn to_edits(record: Record, changes: [Change]) -> List<Edit> fails Chan
 
   var edits = List<Edit>(), gaps = 0
   for at, change in changes {
-    invariant stand_for(record, changes[..at], edits) and gaps == changes[..at].sum(gap_bytes)
+    invariant stand_for(record, changes[..at], edits)
+      and gaps == edits.sum(width_of)
+      and gaps <= max_gaps
+    invariant gaps == changes[..at].sum(done => gap_bytes(record, done))
 
-    if change is :gap_before(_, bytes) | :gap_at_end(bytes) {
-      gaps += bytes
-      if gaps > max_gaps { fail :too_large }
+    // A gap that's too wide as it stands is refused first, so rounding it up can't overflow.
+    if change is :gap_before(_, bytes) | :gap_at_end(bytes) and bytes > max_gaps - gaps {
+      fail :too_large
     }
 
-    edits.push(to_edit(record, change))
+    found = to_edit(record, change)
+    if found is :gap(_, width) { gaps += width }
+    if gaps > max_gaps { fail :too_large }
+    edits.push(found)
   }
 
   edits

@@ -134,12 +134,12 @@ pub fn explore_any_test(
 
   // Rule 4, of the example and of its changes.
   claim if succeeds and result is some(finding) { failing.has(finding.example.placement) }
-  claim if succeeds and result is some(finding) and are_within_limit(finding.changes) {
+  claim if succeeds and result is some(finding) and are_within_limit(record, finding.changes) {
     identical(rearranged(record, finding.changes), finding.example)
   }
 
   // Rule 5.
-  claim if succeeds and result is some(finding) and are_within_limit(finding.changes) {
+  claim if succeeds and result is some(finding) and are_within_limit(record, finding.changes) {
     every i in 0..finding.changes.size {
       not failing.has(rearranged(record, finding.changes.without(i)).placement)
     }

@@ -50,7 +50,7 @@ proof fn keeps_spacing(layout: Layout, first: Int, last: Int) {
 proof fn all_replay(record: Record, changes: List<Change>) {
   claim every edits: List<Edit> {
     if stand_for(record, changes, edits)
-        and are_within_limit(changes)
+        and are_within_limit(record, changes)
         and Layout(record, edits) returns _ {
       rearranged(record, changes) returns layout and identical(layout, Layout(record, edits))
     }
@@ -61,7 +61,7 @@ proof fn all_replay(record: Record, changes: List<Change>) {
   claim every edits: List<Edit> {
     every i in 0..edits.size {
       if stand_for(record, changes, edits)
-          and are_within_limit(changes)
+          and are_within_limit(record, changes)
           and Layout(record, edits.without(i)) returns _ {
         rearranged(record, changes.without(i)) returns layout
           and identical(layout, Layout(record, edits.without(i)))
@@ -74,7 +74,7 @@ proof fn all_replay(record: Record, changes: List<Change>) {
 
 proof fn replays(record: Record, changes: List<Change>, edits: List<Edit>) {
   require stand_for(record, changes, edits),
-    are_within_limit(changes),
+    are_within_limit(record, changes),
     Layout(record, edits) returns _
   claim rearranged(record, changes) returns layout and identical(layout, Layout(record, edits))
 
@@ -82,7 +82,7 @@ proof fn replays(record: Record, changes: List<Change>, edits: List<Edit>) {
 }
 
 proof fn replays_without(record: Record, changes: List<Change>, edits: List<Edit>, i: Int) {
-  require stand_for(record, changes, edits), are_within_limit(changes), 0 <= i < edits.size
+  require stand_for(record, changes, edits), are_within_limit(record, changes), 0 <= i < edits.size
   require Layout(record, edits.without(i)) returns _
   claim rearranged(record, changes.without(i)) returns layout
     and identical(layout, Layout(record, edits.without(i)))
