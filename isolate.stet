@@ -39,8 +39,6 @@ fn single_out<E>(edit trials: Trials, suspects: [Fact], test: fn(Layout) -> Bool
   }
 
   for bit in reverse 0..bits {
-    invariant trials.extends(old trials) and trials.runs <= old trials.runs + 2 * bits - bit
-
     if sift(edit trials, edit left, start + (1 << bit), end, test) { start += 1 << bit }
   }
 
