@@ -70,7 +70,7 @@ These hold for any description that `Record` accepts. proved.stet has the claims
 - With no changes you get the layout that you described, with a C compiler's offsets and size where you gave none.
 - A search is refused only if your test fails on the original. Otherwise it reports the first of the seed's arrangements that fails, as `shuffled` gives them, and returns none only if they all pass.
 - The example fails your test. Giving its `changes` to `rearranged` returns that example, and with any one of them left out, returns a layout that passes.
-- `rearranged` never lays out more than 2^55 bytes of gaps. Within that limit, it only refuses a change that names an unknown field, or would move a pinned one.
+- `rearranged` never lays out more than 2^55 bytes of gaps. Within that limit, it accepts any changes that are each valid. Which ones are valid, and how far a gap is rounded up, are only tested.
 - Choosing between equally likely assumptions takes at most 12 runs for each change, and 2 × (b + 1) more in all, where b is the number of binary digits in the number of fields. For one change, that's 32 runs among 400 fields, and 42 among 10,000.
 
 Where the proofs stop:
