@@ -1,7 +1,7 @@
 // The things that a test may take for granted about a layout. Each is true of the original.
 
 import ./place { Placement, shift_of }
-import ./record { Member, Record }
+import ./record { Catalog, Member, Record }
 
 // `distance` is from the start of the first field to the start of the second. If they touch, it's
 // reported as `adjacent`.
@@ -24,6 +24,40 @@ Assumption is Shown {
       :size(bytes) => "the record's size is {bytes.with_noun("byte", "bytes")}"
     }
   }
+}
+
+internal fn Assumption.fields(self) -> List<Text> {
+  match self {
+    :adjacent(first, second) | :distance(first, second, _) | :order(first, second) => [
+      first,
+      second,
+    ]
+    :offset(field, _) => [field]
+    :size(_) => []
+  }
+}
+
+// One that names a field that isn't there never holds.
+internal fn Assumption.holds(self, catalog: Catalog, placement: Placement) -> Bool {
+  match self {
+    :adjacent(first, second) => room_between(catalog, placement, first, second) == 0
+    :distance(first, second, bytes) => {
+      a = catalog.positions.get(first) else return false
+      b = catalog.positions.get(second) else return false
+      placement.offsets[b] - placement.offsets[a] == bytes
+    }
+    :order(first, second) => {
+      room_between(catalog, placement, first, second) is some(room) and room >= 0
+    }
+    :offset(field, at) => catalog.positions.get(field) is some(a) and placement.offsets[a] == at
+    :size(bytes) => placement.size == bytes
+  }
+}
+
+// The bytes from the end of one field to the start of another.
+fn room_between(catalog: Catalog, placement: Placement, first: Str, second: Str) -> Int? {
+  (a, b) = (try catalog.positions.get(first), try catalog.positions.get(second))
+  placement.offsets[b] - placement.offsets[a] - catalog.members[a].size
 }
 
 // An assumption about blocks, by their positions. A group's fields move together, so no test could

@@ -1,18 +1,7 @@
 import random
 import ./assumption { Assumption }
 import ./fieldshuffle { explore, original, shuffled }
-import ./samples { Sample, Sketch, Tie, numbers, random_record, words }
-
-// What each assumption means, in the terms of a user's test.
-fn is_kept(assumption: Assumption, layout: Layout) -> Bool {
-  match assumption {
-    :adjacent(a, b) => layout.offset(a) + layout.size_of(a) == layout.offset(b)
-    :distance(a, b, bytes) => layout.offset(a) + bytes == layout.offset(b)
-    :order(a, b) => layout.offset(a) + layout.size_of(a) <= layout.offset(b)
-    :offset(a, at) => layout.offset(a) == at
-    :size(bytes) => layout.size() == bytes
-  }
-}
+import ./samples { Sample, Sketch, Tie, is_kept, numbers, random_record, words }
 
 fn blamed(record: Record, seed: Int, test: fn(Layout) -> Bool) -> List<Assumption> {
   finding = explore(record, seed, test: test) else panic("no arrangement failed")

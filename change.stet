@@ -1,5 +1,6 @@
 // Changes to a layout in a user's terms, which name fields where an edit has numbers.
 
+import ./assumption { Assumption }
 import ./place { Edit, are_sound, gap_at, is_sound }
 import ./record { Record }
 
@@ -25,7 +26,7 @@ Change is Shown {
   }
 }
 
-pub type ChangeError = unknown_field(Text) | pinned(Text) | too_large
+pub type ChangeError = unknown_field(Text) | pinned(Text) | too_large | breaks(Assumption)
 
 ChangeError is Shown {
   fn text(self) -> Text {
@@ -33,6 +34,7 @@ ChangeError is Shown {
       :unknown_field(name) => "no field is called {name}"
       :pinned(name) => "{name} is pinned, or in a group with a field that is"
       :too_large => "the gaps add up to more than {max_gaps} bytes"
+      :breaks(known) => "it's declared that {known}, and these changes break that"
     }
   }
 }

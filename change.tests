@@ -1,6 +1,6 @@
 import ./fieldshuffle { original, rearranged }
 import ./record { Field }
-import ./samples { Sample, Sketch, numbers }
+import ./samples { Sample, Sketch, connection, numbers, words }
 
 fn header() -> Record {
   fields = numbers([("magic", 4), ("kind", 2), ("low", 1), ("high", 1), ("sum", 4)])
@@ -42,6 +42,29 @@ test "a change that can't be made is refused" {
   expect rearranged(header(), [:gap_before("magic", 4)]) fails :pinned("magic")
   expect rearranged(header(), [:move_before("sum", "knid")]) fails :unknown_field("knid")
   expect rearranged(header(), [:gap_at_end(1 << 55), :gap_at_end(1)]) fails :too_large
+}
+
+test "a gap may use up the padding of a record whose size is declared, and no more" {
+  record = connection([:size(64)])
+  expect original(record).offset("crc") == 56
+  expect rearranged(record, [:gap_before("crc", 4)]).offset("crc") == 60
+  expect rearranged(record, [:gap_before("crc", 8)]) fails :breaks(:size(64))
+  expect "{ChangeError.breaks(:size(64))}"
+    == "it's declared that the record's size is 64 bytes, and these changes break that"
+}
+
+test "changes are judged by the layout that they lead to together" {
+  record = words(4, known: [:distance("f0", "f2", 8)])
+  (move, gap) = (Change.move_after("f1", "f3"), Change.gap_before("f2", 4))
+  expect rearranged(record, [each(move, gap)]) fails :breaks(:distance("f0", "f2", 8))
+  expect "{rearranged(record, [move, gap])}" == "f0@0 f2@8 f3@12 f1@16 (20 bytes)"
+}
+
+test "of the assumptions that changes break, the first in the list is named" {
+  broken: List<Assumption> = [:size(16), :offset("f3", 12), :adjacent("f1", "f2")]
+  from = each(0..3)
+  record = words(4, known: [:order("f0", "f1")] + broken[from..] + broken)
+  expect rearranged(record, [:gap_before("f2", 4)]) fails :breaks(named) and named == broken[from]
 }
 
 fn lone_byte() -> Record { Record([Field { name: "a", size: 1, alignment: 1 << 32 }]) }

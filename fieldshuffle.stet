@@ -6,6 +6,7 @@ pub module
 import ./assumption
 import ./change { to_edits }
 import ./layout
+import ./place { place }
 import ./record
 import ./search { find }
 import ./shuffle { default_max_gap, shuffled_edits }
@@ -42,8 +43,15 @@ pub fn explore<E>(
 pub fn original(record: Record) -> Layout { Layout(record, []) }
 
 // Returns the layout that these changes lead to. Use it to keep an example as a regression test.
+// They're refused if that layout breaks a known assumption, whatever each would do by itself.
 pub fn rearranged(record: Record, changes: [Change]) -> Layout fails ChangeError {
-  Layout(record, to_edits(record, changes))
+  edits = to_edits(record, changes)
+  placement = place(record, edits)
+  if record.known.first_where(known => not known.holds(record.catalog, placement)) is some(broken) {
+    fail :breaks(broken)
+  }
+
+  Layout(record, edits)
 }
 
 // Returns one of a seed's arrangements. The same arguments always give the same layout.

@@ -1,6 +1,8 @@
 // A record's description, and the constraints that were declared for it.
 
 import graph { UnionFind }
+import ./assumption { Assumption }
+import ./place { place }
 
 // The largest record, in bytes. It leaves room to add up any number of gaps without overflow.
 pub const max_size = 1 << 32
@@ -19,6 +21,9 @@ pub type DescriptionError =
   | interrupts_group(Text)
   | bad_record_size
   | too_large
+  | assumes_unknown_field(Assumption, Text)
+  | assumes_field_twice(Assumption)
+  | untrue_assumption(Assumption)
 
 DescriptionError is Shown {
   fn text(self) -> Text {
@@ -33,6 +38,10 @@ DescriptionError is Shown {
       :interrupts_group(name) => "{name} lies inside a group that it doesn't belong to"
       :bad_record_size => "the record's size has to cover its fields, and suit their alignments"
       :too_large => "a size, an offset or an alignment is over {max_size} bytes"
+      :assumes_unknown_field(known, name) =>
+        "it's declared that {known}, but no field is called {name}"
+      :assumes_field_twice(known) => "it's declared that {known}, which names the same field twice"
+      :untrue_assumption(known) => "it's declared that {known}, which isn't true of the original"
     }
   }
 }
@@ -89,6 +98,8 @@ pub type Record {
   internal readonly blocks: List<Block>,
   // The block that each member is in.
   internal readonly block_of: List<Size>,
+  // The assumptions that were declared, as they were given.
+  internal readonly known: List<Assumption> = [],
   pub readonly size: Extent,
   pub readonly alignment: Alignment,
 }
@@ -188,12 +199,41 @@ internal spec fn carries(block: Block, member: Member, ties: Ties) -> Bool {
 // - The fields of a group have to be neighbors, and move as one piece. Groups that share a field
 //   become one, and a group with a pinned field doesn't move.
 // - Give `size` if the record has more padding at its end than alignment calls for.
+// - Every layout keeps the `known` assumptions, which have to be true of the original.
 pub fn Record.new(
   fields: [Field],
   pinned: [Str] = [],
   groups: [List<Str>] = [],
   size: Int? = none,
+  known: [Assumption] = [],
 ) -> Record fails DescriptionError {
+  record = bare_record(fields, pinned, groups, size)
+  check_known(record, known)
+  record.declaring(known)
+}
+
+fn check_known(record: Record, known: [Assumption]) fails DescriptionError {
+  original = place(record, [])
+  for assumption in known {
+    names = assumption.fields()
+    if names.first_where(name => not record.catalog.positions.has(name)) is some(name) {
+      fail :assumes_unknown_field(assumption, name)
+    }
+
+    if names is [first, second] and first == second { fail :assumes_field_twice(assumption) }
+    if not assumption.holds(record.catalog, original) { fail :untrue_assumption(assumption) }
+  }
+}
+
+// The same record, with more assumptions. They have to be ones that `check_known` accepts.
+internal fn Record.declaring(self, more: [Assumption]) -> Record {
+  Record { ..self, known: @known + more }
+}
+
+// A record that has no known assumptions.
+fn bare_record(fields: [Field], pinned: [Str], groups: [List<Str>], size: Int?) -> Record
+    fails DescriptionError {
+  claim if succeeds { result.known.is_empty() }
   claim if succeeds { describes(fields, result.catalog.members) }
   claim if succeeds {
     every i, field in fields { result.catalog.ties[i].is_pinned == pinned.has(field.name) }

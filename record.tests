@@ -1,3 +1,5 @@
+import ./samples { connection }
+
 fn field(name: Str, size: Int, alignment: Int = 1, offset: Int? = none) -> Field {
   Field { name, size, alignment, offset }
 }
@@ -42,6 +44,53 @@ test "constraints that don't fit the original are refused" {
   expect Record(letters(), pinned: ["z"]) fails :unknown_field("z")
   expect Record(letters(), groups: [["a", "z"]]) fails :unknown_field("z")
   expect Record(letters(), groups: [["a", "b", "d"]]) fails :interrupts_group("c")
+}
+
+const true_of_connection: List<Assumption> = [
+  :adjacent("rx", "tx"),
+  :distance("id", "crc", 36),
+  :distance("tx", "rx", -8),
+  :order("flags", "id"),
+  :offset("crc", 56),
+  :size(64),
+]
+
+test "an assumption that isn't true of the original is refused, and the error says which" {
+  wrong = each(
+    Assumption.order("id", "flags"),
+    :size(72),
+    :offset("tx", 24),
+    :adjacent("tx", "rx"),
+    :adjacent("id", "tx"),
+    :distance("rx", "tx", -8),
+    :distance("rx", "tx", Int.max_value()),
+    :distance("rx", "tx", Int.min_value()),
+  )
+
+  expect connection(true_of_connection) succeeds
+  expect connection(true_of_connection + [wrong, :size(0)]) fails :untrue_assumption(named)
+    and named == wrong
+}
+
+test "an assumption has to name real fields, and different ones" {
+  twice = each(Assumption.order("id", "id"), :distance("id", "id", 0), :adjacent("id", "id"))
+  expect connection([twice]) fails :assumes_field_twice(named) and named == twice
+  lost = each(Assumption.order("rx", "nope"), :adjacent("nope", "rx"), :offset("nope", 0))
+  expect connection([lost]) fails :assumes_unknown_field(named, "nope") and named == lost
+}
+
+test "each refusal of an assumption is put into words" {
+  errors: List<DescriptionError> = [
+    :assumes_unknown_field(:order("rx", "nope"), "nope"),
+    :assumes_field_twice(:order("id", "id")),
+    :untrue_assumption(:size(72)),
+  ]
+
+  expect errors.map(error => "{error}") == [
+    "it's declared that rx comes before nope, but no field is called nope",
+    "it's declared that id comes before id, which names the same field twice",
+    "it's declared that the record's size is 72 bytes, which isn't true of the original",
+  ]
 }
 
 test "a record can have 4 GiB, and no more" {

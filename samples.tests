@@ -1,6 +1,7 @@
 // Records for the other tests, and the rules that their layouts have to keep.
 
 import random
+import ./assumption { Assumption }
 import ./layout { Layout }
 import ./record { Field, Record }
 
@@ -10,9 +11,25 @@ pub fn numbers(fields: [(Str, Int)]) -> List<Field> {
 }
 
 // A record of `count` four-byte fields, called f0, f1 and so on.
-pub fn words(count: Size, pinned: [Int] = []) -> Record {
+pub fn words(count: Size, pinned: [Int] = [], known: [Assumption] = []) -> Record {
   fields = List.filled_by(count, i => Field { name: "f{i}", size: 4, alignment: 4 })
-  Record(fields, pinned.map(i => fields[i].name[..]))
+  Record(fields, pinned.map(i => fields[i].name[..]), known: known)
+}
+
+// It has 64 bytes, and the last 4 of them are padding.
+pub fn connection(known: [Assumption] = []) -> Record {
+  fields = numbers([("magic", 4), ("flags", 2), ("state", 1)])
+    + [Field { name: "name", size: 13, alignment: 1 }]
+    + numbers([
+      ("id", 4),
+      ("rx", 8),
+      ("tx", 8),
+      ("errs", 4),
+      ("drops", 4),
+      ("owner", 8),
+      ("crc", 4),
+    ])
+  Record(fields, pinned: ["magic"], known: known)
 }
 
 // A record of `count` fields of mixed sizes, some of which are pinned or in groups.
@@ -40,6 +57,17 @@ pub fn random_record(
 
 pub fn touch(layout: Layout, first: Str, second: Str) -> Bool {
   layout.offset(first) + layout.size_of(first) == layout.offset(second)
+}
+
+// What each assumption means, in the terms of a user's test.
+pub fn is_kept(assumption: Assumption, layout: Layout) -> Bool {
+  match assumption {
+    :adjacent(a, b) => layout.offset(a) + layout.size_of(a) == layout.offset(b)
+    :distance(a, b, bytes) => layout.offset(a) + bytes == layout.offset(b)
+    :order(a, b) => layout.offset(a) + layout.size_of(a) <= layout.offset(b)
+    :offset(a, at) => layout.offset(a) == at
+    :size(bytes) => layout.size() == bytes
+  }
 }
 
 pub type Small = Int where 0 <= it <= 9
