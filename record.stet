@@ -81,6 +81,12 @@ internal fn Block.lead(self) -> Int {
   @padding & ~(@alignment - 1)
 }
 
+// The bytes that a block needs to itself, once it has moved by `shift`. They include the padding
+// that moves with it.
+internal fn Block.span(self, shift: Int) -> (Int, Int) {
+  (@start + shift - (if @is_pinned { 0 } else { @lead() }), @end() + shift)
+}
+
 // The first offset from `at` on that keeps every member aligned. A group needn't start with its
 // most aligned member, so it's the distance moved that has to be a multiple of the alignment.
 internal fn Block.first_fit(self, at: Int) -> Int {
