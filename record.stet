@@ -318,6 +318,15 @@ internal fn Record.last_member(self, block: Size) -> read Member {
   @catalog.members[@blocks[block].last]
 }
 
+// These two panic if the record has no such field.
+internal fn Record.member_named(self, name: Str) -> read Member {
+  from self
+
+  @catalog.members[@catalog.positions[name]]
+}
+
+internal fn Record.block_named(self, name: Str) -> Size { @block_of[@catalog.positions[name]] }
+
 fn lay_out(fields: [Field]) -> List<Member> fails DescriptionError {
   claim if succeeds { are_laid_out(result) and describes(fields, result) }
 

@@ -100,14 +100,14 @@ pub fn Sample.is_pinned(self, i: Int) -> Bool { @ties[i] is :pinned | :joined_an
 
 pub fn Sample.is_joined(self, i: Int) -> Bool { i > 0 and @ties[i] is :joined | :joined_and_pinned }
 
-pub fn Sample.record(self) -> Record {
+pub fn Sample.record(self, known: [Assumption] = []) -> Record {
   var pinned = List<Str>(), groups = List<List<Str>>()
   for i, field in @fields {
     if @is_pinned(i) { pinned.push(field.name) }
     if @is_joined(i) { groups.push([field.name, @fields[i - 1].name]) }
   }
 
-  Record(@fields, pinned, groups, @size)
+  Record(@fields, pinned, groups, @size, known)
 }
 
 // Checks rules 1 and 2 of NOTES.md, a byte at a time.
@@ -127,5 +127,25 @@ pub fn Sample.expect_legal(self, layout: Layout) {
       expect not is_used[at]
       is_used[at] = true
     }
+  }
+}
+
+// A generated assumption, which `Sample.assumption` makes true of a sample.
+pub data Pick { kind: Kind, first: u8, second: u8 }
+pub type Kind = adjacent | distance | order | offset | size
+
+pub fn Sample.assumption(self, pick: Pick) -> Assumption {
+  if @fields.size < 2 { return :size(@size) }
+  first = Int(pick.first) % (@fields.size - 1)
+  apart = if pick.kind == :adjacent { 0 } else { Int(pick.second) % (@fields.size - 1 - first) }
+  second = first + 1 + apart
+  (a, b) = (@fields[first].name, @fields[second].name)
+  distance = @offsets[second] - @offsets[first]
+  match pick.kind {
+    :adjacent if distance == @fields[first].size => :adjacent(a, b)
+    :adjacent | :distance => :distance(a, b, distance)
+    :order => :order(a, b)
+    :offset => :offset(b, @offsets[second])
+    :size => :size(@size)
   }
 }

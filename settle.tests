@@ -1,0 +1,37 @@
+import ./layout { Layout }
+import ./place { place, shift_of }
+import ./restate { restate }
+import ./samples { Pick, Sample, Sketch, is_kept, words }
+import ./unit { units_of }
+
+fn settled(record: Record, wanted: [Int]) -> Text {
+  "{Layout(record, restate(record, settle(record, units_of(record), wanted)))}"
+}
+
+test "a unit that's wanted where another is, or past a known size, takes the nearest free spot" {
+  expect settled(words(4, known: [:distance("f0", "f2", 8)]), [0, 4, 4])
+    == "f0@0 f1@4 f2@8 f3@16 (20 bytes)"
+  expect settled(words(4, known: [:size(16)]), [0, 4, 4, 4]) == "f0@0 f3@4 f1@8 f2@12 (16 bytes)"
+}
+
+test "a unit that fits nowhere goes home, and evicts what's in its way" {
+  expect settled(words(3, known: [:size(12), :order("f0", "f1")]), [8, 0, 0])
+    == "f0@0 f1@4 f2@8 (12 bytes)"
+}
+
+test "wherever units are wanted, they get spots that keep every assumption" (
+  sketches: List<Sketch>,
+  picks: List<Pick>,
+  wishes: List<i8>,
+) {
+  sample = Sample(sketches)
+  known = picks.map(pick => sample.assumption(pick))
+  record = sample.record(known)
+  units = units_of(record)
+  shifts = settle(record, units, List.filled_by(units.size, i => Int(wishes.get(i) else 0)))
+  layout = Layout(record, restate(record, shifts))
+
+  sample.expect_legal(layout)
+  expect known.all(one => is_kept(one, layout))
+  expect List.filled_by(shifts.size, index => shift_of(record, layout.placement, index)) == shifts
+}
