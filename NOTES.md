@@ -21,6 +21,7 @@
 - A description is refused if its own layout breaks its constraints, or if a group has an outsider between its fields. Groups that share a field count as one.
 - A known assumption has to name real fields, different ones if there are two, and be true of the original. The error names the first in my list that doesn't. A true one is accepted even in a form that no finding has, such as a distance that's negative, or between fields that touch.
 - Known assumptions bind only what they say. Ordered fields still move and part, those between two at a fixed distance still trade places or leave, and a fixed size still lets fields move. Where nothing can move, every arrangement is the original.
+- To keep a known assumption, an arrangement may have gaps wider than `max_gap`, and an example may have changes that do nothing else.
 - One field comes before another if it ends no later than the other starts.
 - My own changes are laid out as if I'd declared no assumptions, and are refused if that layout breaks one. The error names the first in my list that's broken.
 - Alignments are powers of two, a record's size is a multiple of the largest, and the original has at most 4 GiB.

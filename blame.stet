@@ -4,6 +4,7 @@
 import ./assumption { Fact, each_fact }
 import ./isolate { sole_cause }
 import ./layout { Layout }
+import ./mend { are_allowed, arrange }
 import ./narrow { without }
 import ./place { Edit, gap_at, place, takes_gap }
 import ./record { Record }
@@ -80,7 +81,13 @@ fn Lead.offer(edit self, fact: Fact, rank: (Bool, Doubt)) {
 fn likeliest(trials: Trials, edits: [Edit]) -> List<List<Fact>> {
   record = trials.record
   example = place(record, edits)
-  undone = List.filled_by(edits.size, index => place(record, without(edits, index)))
+
+  // An edit may only be there to keep a known assumption. It can't be undone, and restores nothing.
+  undone = List.filled_by(edits.size, index => {
+    fewer = without(edits, index)
+    place(record, if are_allowed(record, fewer) { fewer } else { copy edits })
+  })
+
   var leads = List.filled(edits.size, Lead {})
   each_fact(record, fact => {
     if fact.holds(record, example) { return }
@@ -147,7 +154,7 @@ fn break_tie<E>(edit trials: Trials, tied: [Fact], test: fn(Layout) -> Bool fail
 
 fn separating_edit(record: Record, one: Fact, other: Fact) -> Edit? {
   for probe in probes(record, one.blocks() + other.blocks()) {
-    placement = place(record, [probe])
+    placement = arrange(record, [probe])
     if one.holds(record, placement) != other.holds(record, placement) { return probe }
   }
 

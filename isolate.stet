@@ -4,9 +4,11 @@
 
 import ./assumption { Fact }
 import ./layout { Layout }
-import ./place { Edit, gap_at, place }
+import ./mend { arrange }
+import ./place { Edit, gap_at }
 import ./record { Record }
 import ./trials { Trials }
+import ./unit { has_known_size }
 
 // If the test relies on just one of the suspects, and that's a distance, returns it. Other tests
 // can lead the search to a bystander, so a fact is only returned if the test passes with it alone.
@@ -56,7 +58,7 @@ fn sift<E>(
 ) -> Bool fails E {
   record = trials.record
   edits = keeping(record, 0, index => start <= index < end)
-  placement = place(record, edits)
+  placement = arrange(record, edits)
   holding = suspects.count(fact => fact.holds(record, placement))
   if holding == 0 or holding == suspects.size { return holding > 0 }
 
@@ -71,8 +73,14 @@ fn is_enough<E>(edit trials: Trials, fact: Fact, test: fn(Layout) -> Bool fails 
   record = trials.record
   blocks = fact.blocks()
 
-  // If the two ends of a distance stayed in place, their offsets would be kept too.
-  shift = if fact is :distance(_, _) { max(record.size, record.alignment) } else { 0 }
+  // If the two ends of a distance stayed in place, their offsets would be kept too. But a known
+  // size leaves nowhere else for them to go.
+  shift = if fact is :distance(_, _) and not has_known_size(record) {
+    max(record.size, record.alignment)
+  } else {
+    0
+  }
+
   trials.run(keeping(record, shift, index => blocks.has(index)), test)
 }
 

@@ -1,4 +1,5 @@
 import ./assumption { each_fact }
+import ./place { place }
 import ./samples { Sample, Sketch }
 
 test "a probe keeps the kept blocks' distances, and no other distance or offset" (

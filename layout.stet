@@ -1,6 +1,7 @@
 // What a test is given: where each field is in one arrangement of a record.
 
-import ./place { Edit, Placement, is_legal, is_original, place }
+import ./mend { are_allowed, arrange, keeps_known }
+import ./place { Edit, Placement, is_legal, is_original }
 import ./record { Catalog, Record, is_indexed }
 
 pub type Layout {
@@ -13,14 +14,17 @@ Layout is Equal
 
 // With the type's own claims, this makes the layout a legal one for that record.
 internal spec fn Layout.is_of(self, record: Record) -> Bool {
-  identical(@catalog, record.catalog) and @placement.size >= record.size
+  identical(@catalog, record.catalog)
+    and @placement.size >= record.size
+    and keeps_known(record, @placement)
 }
 
+// Edits that would break a known assumption are mended first.
 internal fn Layout.new(record: Record, edits: [Edit]) -> Layout {
   claim result.is_of(record)
-  claim if edits.is_empty() { is_original(record, result.placement) }
+  claim if edits.is_empty() and are_allowed(record, edits) { is_original(record, result.placement) }
 
-  Layout { catalog: record.catalog, placement: place(record, edits) }
+  Layout { catalog: record.catalog, placement: arrange(record, edits) }
 }
 
 // The record's size in bytes, which is never less than the original's.

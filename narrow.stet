@@ -1,6 +1,7 @@
 // Drops the edits that a failure doesn't need, and merges those that only add up.
 
 import ./layout { Layout }
+import ./mend { are_allowed, mended }
 import ./place { Edit, are_sound, gap_at, place }
 import ./record { Record }
 import ./trials { Trials }
@@ -152,6 +153,27 @@ internal fn prune<E>(
 
     fewer = without(kept, index)
     if trials.passes(fewer, test) {
+      index += 1
+    } else {
+      kept = fewer
+      index = 0
+    }
+  }
+
+  kept
+}
+
+// Given edits that fail once they're mended, returns allowed ones that fail too. Mending brings in
+// edits of its own, so this drops any that neither the failure nor a known assumption needs.
+internal fn prune_mended<E>(
+  edit trials: Trials,
+  edits: [Edit],
+  test: fn(Layout) -> Bool fails E,
+) -> List<Edit> fails E {
+  var kept = mended(trials.record, edits), index = 0
+  while index < kept.size {
+    fewer = mended(trials.record, without(kept, index))
+    if fewer.size >= kept.size or trials.passes(fewer, test) {
       index += 1
     } else {
       kept = fewer

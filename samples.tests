@@ -55,6 +55,13 @@ pub fn random_record(
   Record(fields, pinned, groups)
 }
 
+// The fields f0 to f399, with a size, a distance and an order declared.
+pub const three_known: List<Assumption> = [
+  :size(1600),
+  :distance("f100", "f300", 800),
+  :order("f10", "f20"),
+]
+
 pub fn touch(layout: Layout, first: Str, second: Str) -> Bool {
   layout.offset(first) + layout.size_of(first) == layout.offset(second)
 }

@@ -4,8 +4,9 @@ import ./assumption { Assumption }
 import ./blame { blame }
 import ./change { Change, are_within_limit, stand_for, to_changes, to_edits }
 import ./layout { Layout }
-import ./narrow { bisect, prune, without }
-import ./place { Edit, are_sound, place }
+import ./mend { are_allowed, arrange }
+import ./narrow { bisect, prune, prune_mended, without }
+import ./place { Edit, are_sound }
 import ./record { Record }
 import ./shuffle { GapLimit, shuffled_edits }
 import ./simplify { as_gaps, condense, simplify }
@@ -18,7 +19,7 @@ pub data Finding {
   // What's left of it after narrowing. This fails the test, and equals
   // `rearranged(record, changes)`.
   example: Layout,
-  // The test passes if any one of these is left out.
+  // The test passes if any one of these is left out, unless that breaks a known assumption.
   changes: List<Change>,
   // The likeliest assumption behind each of those changes, in the same order.
   assumptions: List<Assumption>,
@@ -49,10 +50,19 @@ TestError is Shown {
   }
 }
 
-// The test fails with these edits, and passes if any one of them is undone.
+// The test fails with these edits, and passes if any one of them is undone, where that's allowed.
 spec fn is_minimal<E>(test: fn(Layout) -> Bool fails E, record: Record, edits: [Edit]) -> Bool {
   gives(test, record, edits, false)
-    and every i in 0..edits.size { gives(test, record, edits.without(i), true) }
+    and every i in 0..edits.size { is_needed(test, record, edits, i) }
+}
+
+spec fn is_needed<E>(
+  test: fn(Layout) -> Bool fails E,
+  record: Record,
+  edits: [Edit],
+  i: Int,
+) -> Bool {
+  not are_allowed(record, edits.without(i)) or gives(test, record, edits.without(i), true)
 }
 
 internal fn find<E>(
@@ -101,6 +111,7 @@ internal fn find<E>(
     if trials.passes(edits, test) { fail TestError.unrepeatable }
     narrowed = narrow(edit trials, edits, test)
     if not repeats(edit trials, narrowed, test) { fail TestError.unrepeatable }
+    clear_suspects(edit trials, seed, max_gap, test)
     facts = blame(edit trials, narrowed, test)
     return Finding {
       seed,
@@ -127,14 +138,15 @@ fn narrow<E>(edit trials: Trials, edits: [Edit], test: fn(Layout) -> Bool fails 
   }
 
   // If the failure doesn't need the new order, undo all of the moves at once.
-  gaps = as_gaps(trials.record, place(trials.record, edits))
+  gaps = as_gaps(trials.record, arrange(trials.record, edits))
   var narrowed = if trials.passes(gaps, test) { copy edits } else { gaps }
 
   narrowed = condense(edit trials, narrowed, test)
   narrowed = bisect(edit trials, narrowed, test)
   narrowed = prune(edit trials, narrowed, test)
   narrowed = simplify(edit trials, narrowed, test)
-  prune(edit trials, narrowed, test)
+  narrowed = prune(edit trials, narrowed, test)
+  prune_mended(edit trials, narrowed, test)
 }
 
 // Runs the example and each undoing afresh, since a flaky test may have led the narrowing astray.
@@ -146,10 +158,25 @@ fn repeats<E>(edit trials: Trials, edits: [Edit], test: fn(Layout) -> Bool fails
   if trials.run(edits, test) { return false }
   for index in 0..edits.size {
     invariant trials.extends(old trials)
-      and every i in 0..index { gives(test, trials.record, edits.without(i), true) }
+      and every i in 0..index { is_needed(test, trials.record, edits, i) }
 
-    if not trials.run(without(edits, index), test) { return false }
+    fewer = without(edits, index)
+    if are_allowed(trials.record, fewer) and not trials.run(fewer, test) { return false }
   }
 
   true
+}
+
+// Known assumptions blunt the probes that blaming relies on, so this tries a few more arrangements.
+fn clear_suspects<E>(
+  edit trials: Trials,
+  seed: Int,
+  max_gap: GapLimit,
+  test: fn(Layout) -> Bool fails E,
+) fails E {
+  record = trials.record
+  if record.known.is_empty() { return }
+  for index in -8..0 {
+    trials.try_clearing(shuffled_edits(record, seed, index, max_gap), test)
+  }
 }

@@ -3,7 +3,7 @@ import sim
 import tasks
 import ./fieldshuffle { explore, original, rearranged, shuffled }
 import ./record { Field }
-import ./samples { Sample, Sketch, numbers, touch, words }
+import ./samples { Pick, Sample, Sketch, is_kept, numbers, three_known, touch, words }
 
 // Checks rules 4 and 5 of NOTES.md, as a user could.
 fn expect_minimal(record: Record, finding: Finding, test: fn(Layout) -> Bool) {
@@ -12,7 +12,8 @@ fn expect_minimal(record: Record, finding: Finding, test: fn(Layout) -> Bool) {
   for index in 0..finding.changes.size {
     var fewer = copy finding.changes
     _ = fewer.remove(index)
-    expect test(rearranged(record, fewer))
+    undone = rearranged(record, fewer) catch :breaks(_) { continue }
+    expect test(undone)
   }
 }
 
@@ -86,6 +87,47 @@ test "whatever the test, the example is minimal, and only legal layouts are trie
 
   expect_minimal(record, finding, layout => is_lucky(layout, record, salt, tenths))
   expect explore(record, seed, test: layout => is_lucky(layout, record, salt, tenths)) == finding
+}
+
+test "whatever is declared, the example is minimal, and only layouts that keep it are tried" (
+  sketches: List<Sketch>,
+  picks: List<Pick>,
+  seed: Int,
+  salt: u8,
+) {
+  sample = Sample(sketches)
+  known = picks.map(pick => sample.assumption(pick))
+  record = sample.record(known)
+  tenths = Int(salt) % 10 + 1
+  finding = explore(record, seed, tries: 20, test: layout => {
+    sample.expect_legal(layout)
+    expect known.all(one => is_kept(one, layout))
+    is_lucky(layout, record, salt, tenths)
+  }) else return
+
+  expect_minimal(record, finding, layout => is_lucky(layout, record, salt, tenths))
+  expect sample.record(known + finding.assumptions) succeeds
+}
+
+test "a field between two at a known distance can leave, and that's named" {
+  record = words(4, known: [:distance("f0", "f2", 8)])
+  planted = Assumption.order("f1", "f2")
+  finding = explore(record, each(0..10), test: layout => is_kept(planted, layout))
+    else panic("no arrangement failed")
+  expect finding.assumptions.all(named => named == planted)
+  expect_minimal(record, finding, layout => is_kept(planted, layout))
+}
+
+test "a failure among 400 fields is narrowed in few runs, which all keep three known assumptions" {
+  record = words(400, known: three_known)
+  finding = explore(record, each(0..10), test: layout => {
+    expect three_known.all(one => is_kept(one, layout))
+    touch(layout, "f200", "f201")
+  }) else panic("no arrangement failed")
+
+  expect finding.assumptions.all(named => named == :adjacent("f200", "f201"))
+  expect finding.runs - finding.index <= 80
+  expect_minimal(record, finding, layout => touch(layout, "f200", "f201"))
 }
 
 test "narrowing among 1,000 fields takes few runs" {

@@ -29,20 +29,24 @@ internal fn settle(record: Record, units: [Unit], wanted: [Int]) -> List<Int> {
     shifts: List.filled(units.size, none),
   }
 
-  queue = List.filled_by(units.size, unit => Size(unit)).sorted_by(unit => rank(units[unit]))
-  for peers in queue.chunks_by(unit => rank(units[unit])) {
-    // Those that can have just what they want go first, so that one clash doesn't lead to another.
-    var displaced = List<Size>()
-    for unit in peers {
-      shift = if units[unit].is_fixed { 0 } else { wanted[unit].round_up(units[unit].alignment) }
-      if floor.fits(unit, shift) { floor.put(unit, shift) } else { displaced.push(unit) }
+  queue = List
+    .filled_by(units.size, unit => Size(unit))
+    .sorted_by(unit => rank(units[unit], wanted[unit]))
+
+  // Those that can have just what they want go first, so that one clash doesn't lead to another.
+  var displaced = Deque<Size>()
+  for unit in queue {
+    shift = if units[unit].is_fixed { 0 } else { wanted[unit].round_up(units[unit].alignment) }
+    if floor.fits(unit, shift) { floor.put(unit, shift) } else { displaced.push_back(unit) }
+  }
+
+  while displaced.pop_front() is some(unit) {
+    shift = floor.nearest(unit, wanted[unit])
+    if shift is none {
+      for other in floor.evict_for(unit) { displaced.push_back(other) }
     }
 
-    while displaced.pop() is some(unit) {
-      shift = floor.nearest(unit, wanted[unit])
-      if shift is none { displaced.extend(floor.evict_for(unit)) }
-      floor.put(unit, shift else 0)
-    }
+    floor.put(unit, shift else 0)
   }
 
   var shifts = List.filled(record.blocks.size, 0)
@@ -55,10 +59,11 @@ internal fn settle(record: Record, units: [Unit], wanted: [Int]) -> List<Int> {
   shifts
 }
 
-// The units that are hardest to fit come first.
-fn rank(unit: Unit) -> (Bool, Bool, Int) {
+// The units that are hardest to fit come first. Among equals, one that wants to move may take the
+// home of one that doesn't.
+fn rank(unit: Unit, wanted: Int) -> (Bool, Bool, Int, Bool) {
   is_loose = unit.blocks.size == 1 and unit.earlier.is_empty() and unit.later.is_empty()
-  (not unit.is_fixed, is_loose, -unit.bytes)
+  (not unit.is_fixed, is_loose, -unit.bytes, wanted == 0)
 }
 
 fn Floor.fits(self, unit: Size, shift: Int) -> Bool {

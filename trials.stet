@@ -1,7 +1,8 @@
 // Runs the user's test, and remembers its verdicts, so that narrowing never pays for one twice.
 
 import ./layout { Layout }
-import ./place { Edit, Placement, place }
+import ./mend { arrange }
+import ./place { Edit, Placement }
 import ./record { Record }
 
 internal type Trials {
@@ -14,7 +15,7 @@ internal type Trials {
 internal fn Trials.new(record: Record) -> Trials { Trials { record } }
 
 // Whether the test passed with these edits, if it has been given their placement.
-internal fn Trials.verdict(self, edits: [Edit]) -> Bool? { @verdicts.get(place(@record, edits)) }
+internal fn Trials.verdict(self, edits: [Edit]) -> Bool? { @verdicts.get(arrange(@record, edits)) }
 
 // The test has this verdict on the layout that these edits lead to.
 internal spec fn gives<E>(
@@ -63,9 +64,17 @@ internal fn Trials.passes<E>(edit self, edits: [Edit], test: fn(Layout) -> Bool 
     @agrees_with(test) and gives(test, @record, edits, result)
   }
 
-  placement = place(@record, edits)
+  placement = arrange(@record, edits)
   if @verdicts.get(placement) is some(passed) { return passed }
   passed = @run(edits, test)
   @verdicts[placement] = passed
   passed
+}
+
+// Runs the test, and keeps its verdict only if it passes. A pass clears all that the layout breaks,
+// but if that's a lot, a failure could have any cause.
+internal fn Trials.try_clearing<E>(edit self, edits: [Edit], test: fn(Layout) -> Bool fails E)
+    fails E {
+  placement = arrange(@record, edits)
+  if not @verdicts.has(placement) and @run(edits, test) { @verdicts[placement] = true }
 }
