@@ -84,6 +84,11 @@ internal fn Fact.blocks(self) -> List<Size> {
   }
 }
 
+// Facts are listed by their first block and then their second, with the size last.
+internal fn Fact.sort_key(self) -> (Bool, List<Size>, Bool) {
+  (self == :size, @blocks(), self is :order(_, _))
+}
+
 // An offset is a distance too, from the record's start or from any pinned block.
 internal fn Fact.is_distance(self) -> Bool { self is :distance(_, _) | :offset(_) }
 

@@ -10,6 +10,7 @@ import ./place { place }
 import ./record
 import ./search { find }
 import ./shuffle { default_max_gap, shuffled_edits }
+import ./survey as surveys
 
 pub type Field = record.Field
 pub type Record = record.Record
@@ -21,9 +22,14 @@ pub type GapLimit = shuffle.GapLimit
 pub type Finding = search.Finding
 pub type Assumption = assumption.Assumption
 pub type TestError = search.TestError
+pub type Survey = surveys.Survey
+pub type Entry = surveys.Entry
 
 // A search that tried nothing would look like one that found nothing.
 pub type Tries = Int where it >= 1
+
+// The most assumptions that a survey may list.
+pub type ListLimit = Int where it >= 1
 
 // Runs `test` on the original layout, and then on a seed's arrangements. The test returns true if
 // it passes. Returns none if it always does, and otherwise narrows down the first failure.
@@ -37,6 +43,19 @@ pub fn explore<E>(
   test: fn(Layout) -> Bool fails E,
 ) -> Finding? fails E | TestError {
   find(record, seed, tries, max_gap, test)
+}
+
+// Lists up to `limit` assumptions that `test` relies on, beyond the known ones. It fails for the
+// same reasons as `explore`.
+pub fn survey<E>(
+  record: Record,
+  seed: Int,
+  tries: Tries = 100,
+  max_gap: GapLimit = default_max_gap,
+  limit: ListLimit = 32,
+  test: fn(Layout) -> Bool fails E,
+) -> Survey fails E | TestError {
+  surveys.take_survey(record, seed, tries, max_gap, limit, test)
 }
 
 // Returns the layout that the record was described with.

@@ -2,6 +2,7 @@
 
 import random
 import ./assumption { Assumption }
+import ./fieldshuffle { original }
 import ./layout { Layout }
 import ./record { Field, Record }
 
@@ -75,6 +76,14 @@ pub fn is_kept(assumption: Assumption, layout: Layout) -> Bool {
     :offset(a, at) => layout.offset(a) == at
     :size(bytes) => layout.size() == bytes
   }
+}
+
+// A test with no logic to it, which fails on a share of all layouts, but not on the original.
+pub fn is_lucky(layout: Layout, record: Record, salt: u8, tenths: Int) -> Bool {
+  var hash = u64(salt)
+  for byte in "{layout}".bytes { hash = hash *% 31 +% u64(byte) }
+  var rng = random.new(hash)
+  layout == original(record) or rng.below(10) >= tenths
 }
 
 pub type Small = Int where 0 <= it <= 9

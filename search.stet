@@ -127,8 +127,11 @@ internal fn find<E>(
 }
 
 // Given edits that fail, returns ones that still fail, but pass if any one of them is undone.
-fn narrow<E>(edit trials: Trials, edits: [Edit], test: fn(Layout) -> Bool fails E) -> List<Edit>
-    fails E {
+internal fn narrow<E>(
+  edit trials: Trials,
+  edits: [Edit],
+  test: fn(Layout) -> Bool fails E,
+) -> List<Edit> fails E {
   proved require trials.verdict(edits) == false
   claim if succeeds and (old trials).agrees_with(test) { is_minimal(test, trials.record, result) }
   claim if succeeds { trials.verdict(result) == false }
@@ -150,7 +153,7 @@ fn narrow<E>(edit trials: Trials, edits: [Edit], test: fn(Layout) -> Bool fails 
 }
 
 // Runs the example and each undoing afresh, since a flaky test may have led the narrowing astray.
-fn repeats<E>(edit trials: Trials, edits: [Edit], test: fn(Layout) -> Bool fails E) -> Bool
+internal fn repeats<E>(edit trials: Trials, edits: [Edit], test: fn(Layout) -> Bool fails E) -> Bool
     fails E {
   claim trials.extends(old trials)
   claim if succeeds { result == is_minimal(test, trials.record, edits) }

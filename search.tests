@@ -1,9 +1,8 @@
-import random
 import sim
 import tasks
 import ./fieldshuffle { explore, original, rearranged, shuffled }
 import ./record { Field }
-import ./samples { Pick, Sample, Sketch, is_kept, numbers, three_known, touch, words }
+import ./samples { Pick, Sample, Sketch, is_kept, is_lucky, numbers, three_known, touch, words }
 
 // Checks rules 4 and 5 of NOTES.md, as a user could.
 fn expect_minimal(record: Record, finding: Finding, test: fn(Layout) -> Bool) {
@@ -62,14 +61,6 @@ test "a failure that takes two changes keeps both" {
 
   expect_minimal(record, finding, layout => touch(layout, "f1", "f2") or touch(layout, "f8", "f9"))
   expect finding.changes == [:gap_before("f9", 4), :gap_before("f2", 4)]
-}
-
-// A test with no logic to it, which fails on a share of all layouts, but not on the original.
-fn is_lucky(layout: Layout, record: Record, salt: u8, tenths: Int) -> Bool {
-  var hash = u64(salt)
-  for byte in "{layout}".bytes { hash = hash *% 31 +% u64(byte) }
-  var rng = random.new(hash)
-  layout == original(record) or rng.below(10) >= tenths
 }
 
 test "whatever the test, the example is minimal, and only legal layouts are tried" (

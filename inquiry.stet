@@ -1,0 +1,165 @@
+// Runs the searches that make up a survey, and remembers what all of them have shown. Each search
+// is of the user's record, with some more assumptions declared.
+
+import ./assumption { Fact, each_fact }
+import ./blame { blame }
+import ./layout { Layout }
+import ./mend { arrange }
+import ./narrow as narrowing { prune_mended }
+import ./place { Edit, Placement, place }
+import ./record { Record }
+import ./search { TestError, narrow, repeats }
+import ./shuffle { GapLimit, shuffled_edits }
+import ./trials { Trials }
+
+internal type Inquiry {
+  internal readonly record: read Record,
+  internal readonly seed: Int,
+  internal readonly tries: Int,
+  internal readonly max_gap: GapLimit,
+  internal readonly runs: Int = 0,
+  verdicts: Map<Placement, Bool> = Map(),
+  // The failures that have been narrowed down. None of them needs mending.
+  examples: List<List<Edit>> = [],
+}
+
+internal fn Inquiry.new(record: Record, seed: Int, tries: Int, max_gap: GapLimit) -> Inquiry {
+  Inquiry { record, seed, tries, max_gap }
+}
+
+internal fn assuming(record: Record, facts: [Fact]) -> Record {
+  record.declaring(facts.map(fact => fact.named(record)))
+}
+
+internal fn Inquiry.absorb(edit self, trials: Trials) fails TestError {
+  @runs += trials.runs
+  for placement, passed in trials.verdicts {
+    if @verdicts.get_or_insert(placement, passed) != passed { fail :unrepeatable }
+  }
+}
+
+// The shortest example so far that none of these facts accounts for.
+internal fn Inquiry.example_keeping(self, facts: [Fact]) -> List<Edit>? {
+  @examples.filter(edits => @all_hold(facts, place(@record, edits))).min_by(edits => edits.size)
+}
+
+fn Inquiry.all_hold(self, facts: [Fact], placement: Placement) -> Bool {
+  facts.all(fact => fact.holds(@record, placement))
+}
+
+// Returns edits that fail with these facts declared, or none if the search passes.
+internal fn Inquiry.failure_keeping<E>(
+  edit self,
+  facts: [Fact],
+  test: fn(Layout) -> Bool fails E,
+) -> List<Edit>? fails E | TestError {
+  if @example_keeping(facts) is some(example) { return example }
+  record = assuming(@record, facts)
+  var trials = Trials(record)
+  for index in 0..@tries {
+    edits = shuffled_edits(record, @seed, index, @max_gap)
+    if not trials.passes(edits, test) {
+      @absorb(trials)
+      return edits
+    }
+  }
+
+  @absorb(trials)
+  none
+}
+
+// Given edits that fail with these facts declared, returns a minimal example that keeps them.
+internal fn Inquiry.shrink<E>(
+  edit self,
+  facts: [Fact],
+  failure: [Edit],
+  test: fn(Layout) -> Bool fails E,
+) -> List<Edit> fails E | TestError {
+  record = assuming(@record, facts)
+  var trials = Trials(record)
+  example = @narrow_in(edit trials, failure, test)
+  @absorb(trials)
+  example
+}
+
+// Given edits that fail with these facts declared, returns the likeliest fact that's missing.
+internal fn Inquiry.explain<E>(
+  edit self,
+  facts: [Fact],
+  failure: [Edit],
+  test: fn(Layout) -> Bool fails E,
+) -> Fact fails E | TestError {
+  record = assuming(@record, facts)
+  var trials = Trials(record)
+  example = @narrow_in(edit trials, failure, test)
+  guess = blame(edit trials, example, test)[0]
+  @absorb(trials)
+  if @clears(guess) { @likeliest(example, facts) else guess } else { guess }
+}
+
+fn Inquiry.narrow_in<E>(
+  edit self,
+  edit trials: Trials,
+  failure: [Edit],
+  test: fn(Layout) -> Bool fails E,
+) -> List<Edit> fails E | TestError {
+  from constants
+
+  if trials.passes(failure, test) { fail TestError.unrepeatable }
+
+  // An earlier example only has to lose the edits that kept a fact that's no longer declared.
+  example = if @examples.any(earlier => earlier == failure) {
+    prune_mended(edit trials, failure, test)
+  } else {
+    narrow(edit trials, failure, test)
+  }
+
+  if not repeats(edit trials, example, test) { fail TestError.unrepeatable }
+  @examples.push_unique(example)
+  example
+}
+
+// Whether the test has passed without this fact, in any of the searches.
+fn Inquiry.clears(self, fact: Fact) -> Bool {
+  @verdicts.any((placement, passed) => passed and not fact.holds(@record, placement))
+}
+
+// Of the facts that an example breaks and nothing clears, the one that accounts for the most
+// failures that `others` don't.
+fn Inquiry.likeliest(self, example: [Edit], others: [Fact]) -> Fact? {
+  placement = place(@record, example)
+  unexplained = @verdicts.filter_map((seen, passed) => {
+    if not passed and @all_hold(others, seen) { copy seen } else { none }
+  })
+
+  var best: Fact? = none, least = 0
+  each_fact(@record, fact => {
+    if fact.holds(@record, placement) or @clears(fact) { return }
+    left = unexplained.count(seen => fact.holds(@record, seen))
+    if best is none or left < least { (best, least) = (fact, left) }
+  })
+
+  best
+}
+
+// Runs up to `max_runs` arrangements that keep `others` and break `fact`, and says whether that
+// clears it. One that was cleared before has been listed for want of a better fit, so it stays.
+internal fn Inquiry.can_do_without<E>(
+  edit self,
+  fact: Fact,
+  others: [Fact],
+  max_runs: Int,
+  test: fn(Layout) -> Bool fails E,
+) -> Bool fails E | TestError {
+  if @clears(fact) { return false }
+  record = assuming(@record, others)
+  var trials = Trials(record)
+  for index in 0..8 * max_runs {
+    edits = shuffled_edits(record, @seed, index, @max_gap)
+    if fact.holds(record, arrange(record, edits)) { continue }
+    if trials.passes(edits, test) or trials.runs >= max_runs { break }
+  }
+
+  @absorb(trials)
+  @clears(fact)
+}

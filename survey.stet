@@ -1,0 +1,102 @@
+// Lists all that a test relies on, by declaring what each search finds and searching again.
+
+import ./assumption { Assumption, Fact }
+import ./change { Change, to_changes }
+import ./inquiry { Inquiry }
+import ./layout { Layout }
+import ./place { Edit }
+import ./record { Record }
+import ./search { TestError }
+import ./shuffle { GapLimit }
+import ./trials { Trials }
+import ./weaken as weakening { tidy, weaken }
+
+pub data Entry {
+  assumption: Assumption,
+  // This fails the test, breaks the assumption, and equals `rearranged(record, changes)`.
+  example: Layout,
+  // Leaving any one of these out makes the test pass, or breaks a known or another listed
+  // assumption.
+  changes: List<Change>,
+}
+
+pub data Survey {
+  // These are sorted by where their first field is in the original, with the size last.
+  entries: List<Entry>,
+  // If so, the same search passes once the entries' assumptions are declared too, and each example
+  // keeps all of them but its own.
+  is_complete: Bool,
+  // How many times the test ran in all.
+  runs: Int,
+}
+
+// The listed assumptions, ready to be declared.
+pub fn Survey.assumptions(self) -> List<Assumption> { @entries.map(entry => entry.assumption) }
+
+internal fn take_survey<E>(
+  record: Record,
+  seed: Int,
+  tries: Int,
+  max_gap: GapLimit,
+  limit: Int,
+  test: fn(Layout) -> Bool fails E,
+) -> Survey fails E | TestError {
+  var inquiry = Inquiry(record, seed, tries, max_gap), trials = Trials(record)
+  if not trials.passes([], test) { fail TestError.original_fails }
+  inquiry.absorb(trials)
+
+  // The working list may outgrow the limit, since some of its guesses will be dropped. A test that
+  // fits no list could have it add and drop them for ages, so the rounds are limited too.
+  var facts = List<Fact>(), checked = Set<List<Fact>>(), rounds = 0, longest = 0
+  while facts.size / 2 - 4 <= limit and rounds <= 4 * longest + 8 {
+    (rounds, longest) = (rounds + 1, max(longest, facts.size))
+    if inquiry.failure_keeping(facts, test) is some(failure) {
+      facts = tidy(record, facts + [inquiry.explain(facts, failure, test)])
+      continue
+    }
+
+    weaker = weaken(edit inquiry, edit checked, facts, test)
+    if weaker != facts {
+      facts = weaker
+      continue
+    }
+
+    match justify(edit inquiry, facts, test) {
+      :needless(index) => _ = facts.remove(index)
+      :not_enough => {}
+      :justified(entries) => {
+        if entries.size > limit { break }
+        return Survey { entries, is_complete: true, runs: inquiry.runs }
+      }
+    }
+  }
+
+  Survey { entries: [], is_complete: false, runs: inquiry.runs }
+}
+
+// A list isn't enough if some example keeps all of it, though its own search missed that.
+type Outcome = justified(List<Entry>) | needless(Size) | not_enough
+
+// Looks for an example for each fact, that breaks it and keeps the others.
+fn justify<E>(edit inquiry: Inquiry, facts: [Fact], test: fn(Layout) -> Bool fails E) -> Outcome
+    fails E | TestError {
+  record = inquiry.record
+  var entries = List<Entry>()
+  for index, fact in facts {
+    others = facts[..index] + facts[index + 1..]
+    failure = inquiry.failure_keeping(others, test) else return :needless(index)
+    entry = to_entry(record, fact, inquiry.shrink(others, failure, test))
+    if entry.assumption.holds(record.catalog, entry.example.placement) { return :not_enough }
+    entries.push(entry)
+  }
+
+  :justified(entries)
+}
+
+fn to_entry(record: Record, fact: Fact, edits: [Edit]) -> Entry {
+  Entry {
+    assumption: fact.named(record),
+    example: Layout(record, edits),
+    changes: to_changes(record, edits),
+  }
+}

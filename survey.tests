@@ -1,0 +1,151 @@
+import ./fieldshuffle { explore, original, rearranged, survey }
+import ./samples { Pick, Sample, Sketch, connection, is_kept, is_lucky, words }
+
+fn keeps_all(assumptions: [Assumption], layout: Layout) -> Bool {
+  assumptions.all(one => is_kept(one, layout))
+}
+
+// Checks rules 4, 5, 10 and 11 of NOTES.md, as a user could. `described` takes more assumptions.
+fn expect_sound(
+  found: Survey,
+  seed: Int,
+  tries: Int,
+  described: fn([Assumption]) -> Record,
+  test: fn(Layout) -> Bool,
+) {
+  record = described([])
+  listed = found.assumptions()
+  expect Set.of(listed).size == listed.size
+  for entry in found.entries {
+    others = listed.filter(other => other != entry.assumption)
+    expect not test(entry.example) and not is_kept(entry.assumption, entry.example)
+    expect rearranged(record, entry.changes) == entry.example
+    expect keeps_all(others, entry.example) or not found.is_complete
+    for index in 0..entry.changes.size {
+      fewer = entry.changes[..index] + entry.changes[index + 1..]
+      undone = rearranged(record, fewer) catch :breaks(_) { continue }
+      expect test(undone) or not keeps_all(others, undone)
+    }
+  }
+
+  if found.is_complete {
+    expect explore(described(listed), seed, tries, test: test) is none
+  }
+}
+
+// Expects a complete list of just the planted assumptions that aren't known.
+fn expect_exact(planted: [Assumption], known: [Assumption], described: fn([Assumption]) -> Record) {
+  seed = each(0..10)
+  found = survey(described(known), seed, test: layout => keeps_all(planted, layout))
+  expect found.is_complete and found.assumptions() == planted.filter(one => not known.has(one))
+  expect_sound(
+    found,
+    seed,
+    100,
+    more => described(known + more),
+    layout => keeps_all(planted, layout),
+  )
+}
+
+const of_connection: List<Assumption> = [:order("flags", "id"), :adjacent("rx", "tx"), :size(64)]
+
+test "an order, two neighbors and a size are listed together, apart from what's known" {
+  expect_exact(of_connection, each(List<Assumption>(), [:size(64)]), known => connection(known))
+}
+
+test "an order inside a known distance is listed" {
+  expect_exact([:order("f1", "f2")], [:distance("f0", "f2", 8)], known => words(4, known: known))
+}
+
+fn last_of_six() -> List<Assumption> { List.filled_by(5, i => Assumption.order("f{i}", "f5")) }
+
+test "a field that has to come last gets an order for each of the others" {
+  expect_exact(last_of_six(), [], known => words(6, known: known))
+}
+
+test "two distances with an order between them are listed" {
+  planted: List<Assumption> = [
+    :distance("f2", "f10", 32),
+    :order("f12", "f15"),
+    :distance("f20", "f28", 32),
+  ]
+  expect_exact(planted, [], known => words(30, known: known))
+}
+
+test "distances that overlap aren't tied to each other, or to a bystander" {
+  planted: List<Assumption> = [
+    :distance("f2", "f14", 48),
+    :distance("f8", "f20", 48),
+    :offset("f11", 44),
+  ]
+  expect_exact(planted, [], known => words(24, known: known))
+}
+
+test "a test that always passes gets an empty list, which is complete" {
+  expect_exact([], [], known => words(5, known: known))
+}
+
+test "whatever the test and whatever is declared, a survey is sound, and repeats" (
+  sketches: List<Sketch>,
+  picks: List<Pick>,
+  seed: Int,
+  salt: u8,
+) {
+  sample = Sample(sketches.first_items(12))
+  known = picks.first_items(4).map(pick => sample.assumption(pick))
+  record = sample.record(known)
+  tenths = Int(salt) % 10 + 1
+  var runs = 0
+  found = survey(record, seed, tries: 10, test: layout => {
+    runs += 1
+    sample.expect_legal(layout)
+    expect keeps_all(known, layout)
+    is_lucky(layout, record, salt, tenths)
+  })
+
+  expect found.runs == runs
+  expect_sound(
+    found,
+    seed,
+    10,
+    more => sample.record(known + more),
+    layout => is_lucky(layout, record, salt, tenths),
+  )
+  expect survey(record, seed, tries: 10, test: layout => is_lucky(layout, record, salt, tenths))
+    == found
+}
+
+data DiskFull {}
+
+test "a survey fails for the same reasons as a search" {
+  record = words(3)
+  expect survey(record, each(0..10), test: _ => false) fails TestError.original_fails
+  expect survey(record, 1, test: layout => {
+    if layout != original(record) { fail DiskFull {} }
+    true
+  }) fails DiskFull {}
+}
+
+test "one wrong verdict, on any run, never leads to a false example" {
+  planted: List<Assumption> = [:order("f0", "f2"), :size(16)]
+  honest = survey(words(4), 1, tries: 10, test: layout => keeps_all(planted, layout))
+  turn = each(2..honest.runs + 1)
+  var runs = 0
+  found = survey(words(4), 1, tries: 10, test: layout => {
+    runs += 1
+    keeps_all(planted, layout) != (runs == turn)
+  }) catch :unrepeatable {
+    return
+  }
+
+  expect found.entries.all(entry => not keeps_all(planted, entry.example))
+}
+
+test "a test that fails just once isn't blamed on a layout" {
+  var runs = 0
+  turn = each(2..6)
+  expect survey(words(8), 1, test: _ => {
+    runs += 1
+    runs != turn
+  }) fails TestError.unrepeatable
+}
