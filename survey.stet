@@ -4,7 +4,7 @@ import ./assumption { Assumption, Fact }
 import ./change { Change, to_changes }
 import ./inquiry { Inquiry }
 import ./layout { Layout }
-import ./place { Edit }
+import ./place { Edit, place }
 import ./record { Record }
 import ./search { TestError }
 import ./shuffle { GapLimit }
@@ -71,7 +71,31 @@ internal fn take_survey<E>(
     }
   }
 
-  Survey { entries: [], is_complete: false, runs: inquiry.runs }
+  entries = partial_list(edit inquiry, facts, limit, test)
+  Survey { entries, is_complete: false, runs: inquiry.runs }
+}
+
+// Lists up to `limit` facts, the likely ones if it can. Each example is narrowed with just those
+// that were picked before it declared, so it stays minimal wherever the list is cut off.
+fn partial_list<E>(
+  edit inquiry: Inquiry,
+  likely: [Fact],
+  limit: Int,
+  test: fn(Layout) -> Bool fails E,
+) -> List<Entry> fails E | TestError {
+  record = inquiry.record
+  var facts = List<Fact>(), picks = List<(Fact, List<Edit>)>()
+  while picks.size < limit and inquiry.example_keeping(facts) is some(failure) {
+    example = inquiry.shrink(facts, failure, test)
+    placement = place(record, example)
+    fact = likely.first_where(one => not one.holds(record, placement))
+      else inquiry.explain(facts, example, test)
+    facts.push(fact)
+    picks.push((fact, example))
+  }
+
+  picks.sort_by(((fact, _)) => fact.sort_key())
+  picks.map(((fact, example)) => to_entry(record, fact, example))
 }
 
 // A list isn't enough if some example keeps all of it, though its own search missed that.

@@ -63,6 +63,31 @@ test "a field that has to come last gets an order for each of the others" {
   expect_exact(last_of_six(), [], known => words(6, known: known))
 }
 
+test "a limit that's just enough gives the whole list, and a lower one gives part of it" {
+  (seed, limit) = (each(0..10), each(1, 3, 4, 5, Int.max_value()))
+  found = survey(words(6), seed, limit: limit, test: layout => keeps_all(last_of_six(), layout))
+  expect found.is_complete == (limit >= 5) and found.entries.size == min(limit, 5)
+  expect found.assumptions() == last_of_six().filter(one => found.assumptions().has(one))
+  expect_sound(
+    found,
+    seed,
+    100,
+    known => words(6, known: known),
+    layout => keeps_all(last_of_six(), layout),
+  )
+}
+
+test "a list has up to 32 assumptions unless another limit is given" {
+  count = each(32, 33)
+  record = words(count)
+  found = survey(
+    record,
+    1,
+    test: layout => layout.placement.offsets == original(record).placement.offsets,
+  )
+  expect found.entries.size == 32 and found.is_complete == (count == 32)
+}
+
 test "two distances with an order between them are listed" {
   planted: List<Assumption> = [
     :distance("f2", "f10", 32),
@@ -85,25 +110,29 @@ test "a test that always passes gets an empty list, which is complete" {
   expect_exact([], [], known => words(5, known: known))
 }
 
+type Limit = Int where 1 <= it <= 16
+
 test "whatever the test and whatever is declared, a survey is sound, and repeats" (
   sketches: List<Sketch>,
   picks: List<Pick>,
   seed: Int,
   salt: u8,
+  limit: Limit,
 ) {
   sample = Sample(sketches.first_items(12))
   known = picks.first_items(4).map(pick => sample.assumption(pick))
   record = sample.record(known)
   tenths = Int(salt) % 10 + 1
   var runs = 0
-  found = survey(record, seed, tries: 10, test: layout => {
+  found = survey(record, seed, tries: 10, limit: limit, test: layout => {
     runs += 1
     sample.expect_legal(layout)
     expect keeps_all(known, layout)
     is_lucky(layout, record, salt, tenths)
   })
 
-  expect found.runs == runs
+  expect found.runs == runs and found.entries.size <= limit
+  expect found.is_complete or not found.entries.is_empty()
   expect_sound(
     found,
     seed,
@@ -111,8 +140,13 @@ test "whatever the test and whatever is declared, a survey is sound, and repeats
     more => sample.record(known + more),
     layout => is_lucky(layout, record, salt, tenths),
   )
-  expect survey(record, seed, tries: 10, test: layout => is_lucky(layout, record, salt, tenths))
-    == found
+  expect survey(
+    record,
+    seed,
+    tries: 10,
+    limit: limit,
+    test: layout => is_lucky(layout, record, salt, tenths),
+  ) == found
 }
 
 data DiskFull {}
