@@ -34,3 +34,5 @@
 - Narrowing may trade an arrangement's changes for others that fail too, such as a gap where a move had parted two neighbors. It may try gaps wider than `max_gap`, and layouts a few times the size of the arrangement that failed.
 - A report names a group by its first or last field. A fixed distance from a pinned field is reported as a fixed offset.
 - A survey lists what my test relies on beyond what I declared, each once. It's sorted by where the first field is in the original, and then the second, with the size last.
+- A survey's list is incomplete if it needs more than the limit, or if it hasn't settled after a few rounds for each assumption. Its count of layouts is then those that the search would try if they all passed.
+- Of lists that say the same, a survey gives offsets where it can, and otherwise the distance from each field to the next that's tied to it.

@@ -4,10 +4,11 @@ import ./assumption { Assumption, Fact }
 import ./change { Change, to_changes }
 import ./inquiry { Inquiry }
 import ./layout { Layout }
+import ./mend { arrange }
 import ./place { Edit, place }
 import ./record { Record }
 import ./search { TestError }
-import ./shuffle { GapLimit }
+import ./shuffle { GapLimit, shuffled_edits }
 import ./trials { Trials }
 import ./weaken as weakening { tidy, weaken }
 
@@ -26,8 +27,29 @@ pub data Survey {
   // If so, the same search passes once the entries' assumptions are declared too, and each example
   // keeps all of them but its own.
   is_complete: Bool,
+  // How many different layouts that search has to try, counting the original.
+  layouts: Int,
   // How many times the test ran in all.
   runs: Int,
+}
+
+Survey is Shown {
+  fn text(self) -> Text {
+    var text = ""
+    for entry in @entries {
+      changes = entry.changes.map(change => "{change}").join(", and ")
+      text.add("- {entry.assumption}, which is broken by: {changes}\n")
+    }
+
+    runs = @runs.with_noun("run", "runs")
+    layouts = @layouts.with_noun("layout", "different layouts")
+    text
+      + if @is_complete {
+        "Complete after {runs}. With this list declared, a search passes on {layouts}."
+      } else {
+        "Incomplete after {runs}. With this list declared, a search has {layouts} to try."
+      }
+  }
 }
 
 // The listed assumptions, ready to be declared.
@@ -66,13 +88,23 @@ internal fn take_survey<E>(
       :not_enough => {}
       :justified(entries) => {
         if entries.size > limit { break }
-        return Survey { entries, is_complete: true, runs: inquiry.runs }
+        return conclude(inquiry, entries, is_complete: true)
       }
     }
   }
 
   entries = partial_list(edit inquiry, facts, limit, test)
-  Survey { entries, is_complete: false, runs: inquiry.runs }
+  conclude(inquiry, entries, is_complete: false)
+}
+
+fn conclude(inquiry: Inquiry, take entries: List<Entry>, is_complete: Bool) -> Survey {
+  record = inquiry.record.declaring(entries.map(entry => entry.assumption))
+  var placements = Set.of([place(record, [])])
+  for index in 0..inquiry.tries {
+    placements.add(arrange(record, shuffled_edits(record, inquiry.seed, index, inquiry.max_gap)))
+  }
+
+  Survey { entries, is_complete, layouts: placements.size, runs: inquiry.runs }
 }
 
 // Lists up to `limit` facts, the likely ones if it can. Each example is narrowed with just those

@@ -28,9 +28,14 @@ fn expect_sound(
     }
   }
 
-  if found.is_complete {
-    expect explore(described(listed), seed, tries, test: test) is none
-  }
+  if not found.is_complete { return }
+  var seen = Set<Text>()
+  finding = explore(described(listed), seed, tries, test: layout => {
+    seen.add("{layout}")
+    test(layout)
+  })
+
+  expect finding is none and found.layouts == seen.size
 }
 
 // Expects a complete list of just the planted assumptions that aren't known.
@@ -108,6 +113,41 @@ test "distances that overlap aren't tied to each other, or to a bystander" {
 
 test "a test that always passes gets an empty list, which is complete" {
   expect_exact([], [], known => words(5, known: known))
+}
+
+test "a clean result says how few layouts it covers" {
+  (pinned, layouts) = each((List<Int>(), 2), ([0], 1))
+  found = survey(words(2, pinned, [:size(8)]), each(0..10), test: _ => true)
+  expect found.is_complete and found.entries.is_empty() and found.layouts == layouts
+}
+
+test "the search that a survey vouches for has the survey's tries and gaps" {
+  record = words(1)
+  expect survey(record, 1, max_gap: 4, test: _ => true).layouts == 4
+  expect survey(record, 1, tries: 1, test: _ => true).layouts <= 2
+  expect survey(record, 1, max_gap: 4, test: layout => layout.size() <= 12).entries.is_empty()
+  expect survey(record, 1, test: layout => layout.size() <= 12).assumptions() == [:size(4)]
+}
+
+test "a survey is printed with a line for each assumption, and a last line with the rest" {
+  example = original(words(3))
+  entries = [
+    Entry {
+      assumption: :order("f0", "f1"),
+      example,
+      changes: [:move_after("f0", "f2"), :gap_before("f1", 4)],
+    },
+    Entry { assumption: :size(12), example, changes: [:gap_at_end(4)] },
+  ]
+
+  expect "{Survey { entries, is_complete: true, layouts: 3, runs: 40 }}".lines() == [
+    "- f0 comes before f1, which is broken by: f0 moves after f2, and a gap of 4 bytes before f1",
+    "- the record's size is 12 bytes, which is broken by: a gap of 4 bytes at the end",
+    "Complete after 40 runs. With this list declared, a search passes on 3 different layouts.",
+  ]
+
+  expect "{Survey { entries: [], is_complete: false, layouts: 1, runs: 9 }}"
+    == "Incomplete after 9 runs. With this list declared, a search has 1 layout to try."
 }
 
 type Limit = Int where 1 <= it <= 16
