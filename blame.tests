@@ -1,6 +1,6 @@
 import random
 import ./assumption { Assumption }
-import ./fieldshuffle { explore, original, shuffled }
+import ./fieldshuffle { explore, original, shuffled, survey }
 import ./samples { Sample, Sketch, Tie, is_kept, numbers, random_record, words }
 
 fn blamed(record: Record, seed: Int, test: fn(Layout) -> Bool) -> List<Assumption> {
@@ -222,6 +222,21 @@ test "on any record, the one distance that a test relies on is named within 80 r
   for named in finding.assumptions {
     expect is_kept(named, original(record)) and sample.anchors(named) == sample.anchors(planted)
   }
+}
+
+test "on any record, a survey lists just the one distance that a test relies on" {
+  (count, draws) = each((3, 300), (12, 300), (60, 100), (400, 3))
+  seed = each(0..draws)
+  var rng = random.new(seed)
+  sample = random_sample(edit rng, count)
+  record = sample.record()
+  planted = random_assumption(edit rng, :distance, original(record), count)
+  found = survey(record, seed, test: layout => is_kept(planted, layout))
+
+  expect found.is_complete
+  is_seen = explore(record, seed, test: layout => is_kept(planted, layout)) is not none
+  expect found.assumptions().map(named => sample.anchors(named))
+    == List.filled(Int(is_seen), sample.anchors(planted))
 }
 
 // Counts the searches out of 100 that blame a bystander, and the runs that they all take.

@@ -150,6 +150,30 @@ test "a survey is printed with a line for each assumption, and a last line with 
     == "Incomplete after 9 runs. With this list declared, a search has 1 layout to try."
 }
 
+test "a test that fits no assumption exactly gets the nearest" {
+  (record, seed) = (words(12), each(0..10))
+  limit = survey(record, seed, test: layout => layout.size() <= 72)
+  expect limit.is_complete and limit.assumptions() == [:size(48)]
+
+  // Either of these is enough, so declaring one is too.
+  either: List<Assumption> = [:adjacent("f1", "f2"), :adjacent("f8", "f9")]
+  found = survey(record, seed, test: layout => either.any(one => is_kept(one, layout)))
+  expect found.is_complete and found.assumptions() is [named] and either.has(named)
+}
+
+test "a survey of a test with no logic to it ends, even with no limit" {
+  (record, seed) = (words(12), each(0..3))
+  found =
+    survey(record, seed, limit: Int.max_value(), test: layout => is_lucky(layout, record, 0, 1))
+  expect_sound(
+    found,
+    seed,
+    100,
+    known => words(12, known: known),
+    layout => is_lucky(layout, record, 0, 1),
+  )
+}
+
 type Limit = Int where 1 <= it <= 16
 
 test "whatever the test and whatever is declared, a survey is sound, and repeats" (
