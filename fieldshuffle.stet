@@ -6,7 +6,7 @@ pub module
 import ./assumption
 import ./change { to_edits }
 import ./layout
-import ./place { place }
+import ./mend { first_broken }
 import ./record
 import ./search { find }
 import ./shuffle { default_max_gap, shuffled_edits }
@@ -65,11 +65,7 @@ pub fn original(record: Record) -> Layout { Layout(record, []) }
 // They're refused if that layout breaks a known assumption, whatever each would do by itself.
 pub fn rearranged(record: Record, changes: [Change]) -> Layout fails ChangeError {
   edits = to_edits(record, changes)
-  placement = place(record, edits)
-  if record.known.first_where(known => not known.holds(record.catalog, placement)) is some(broken) {
-    fail :breaks(broken)
-  }
-
+  if first_broken(record, edits) is some(broken) { fail :breaks(broken) }
   Layout(record, edits)
 }
 

@@ -1,26 +1,43 @@
 // Makes any edits keep a record's known assumptions. Shuffling, narrowing and blaming are free to
 // ask for what they like, and get the nearest thing that's allowed.
 
+import ./assumption { Assumption }
 import ./place { Edit, Placement, are_sound, gap_at, is_legal, place, shift_of }
 import ./record { Record }
 import ./restate { restate }
 import ./settle { settle }
 import ./unit { has_known_size, units_of }
 
-internal fn keeps_known(record: Record, placement: Placement) -> Bool {
-  record.known.all(known => known.holds(record.catalog, placement))
+// The first known assumption that a placement breaks.
+fn broken_in(record: Record, placement: Placement) -> read Assumption? {
+  from record
+
+  record.known.first_where(known => not known.holds(record.catalog, placement))
 }
 
-// Whether these edits keep every known assumption as they stand.
+internal fn keeps_known(record: Record, placement: Placement) -> Bool {
+  claim result == every known in record.known { known.holds(record.catalog, placement) }
+
+  broken_in(record, placement) is none
+}
+
+// The first known assumption that these edits break as they stand.
+internal fn first_broken(record: Record, edits: [Edit]) -> read Assumption? {
+  from record
+  claim if result is some(broken) { record.known.has(broken) }
+
+  if record.known.is_empty() { none } else { broken_in(record, place(record, edits)) }
+}
+
 internal fn are_allowed(record: Record, edits: [Edit]) -> Bool {
-  record.known.is_empty() or keeps_known(record, place(record, edits))
+  first_broken(record, edits) is none
 }
 
 // Where the fields go once these edits are mended.
 internal fn arrange(record: Record, edits: [Edit]) -> Placement {
   claim is_legal(record.catalog, result) and result.size >= record.size
   claim keeps_known(record, result)
-  claim if are_allowed(record, edits) { result == place(record, edits) }
+  claim result == place(record, mended(record, edits))
 
   placement = place(record, edits)
   if keeps_known(record, placement) { placement } else { place(record, mended(record, edits)) }

@@ -4,7 +4,7 @@ import ./layout { Layout }
 import ./mend { are_allowed, mended }
 import ./place { Edit, are_sound, gap_at, place }
 import ./record { Record }
-import ./trials { Trials }
+import ./trials { Trials, gives }
 
 internal fn without(edits: [Edit], index: Int) -> List<Edit> {
   claim result == edits.without(index)
@@ -170,8 +170,31 @@ internal fn prune_mended<E>(
   edits: [Edit],
   test: fn(Layout) -> Bool fails E,
 ) -> List<Edit> fails E {
+  proved require trials.verdict(edits) == false
+  claim trials.extends(old trials)
+  claim if succeeds and (old trials).agrees_with(test) { trials.agrees_with(test) }
+  claim if succeeds {
+    trials.verdict(result) == false and are_allowed(trials.record, result)
+  }
+
+  claim if succeeds and are_sound(trials.record, edits) { are_sound(trials.record, result) }
+  claim if succeeds {
+    every i in 0..result.size { must_stay(trials, result, i) }
+  }
+
+  claim if succeeds and (old trials).agrees_with(test) {
+    every i in 0..result.size { is_needed(test, trials.record, result, i) }
+  }
+
   var kept = mended(trials.record, edits), index = 0
   while index < kept.size {
+    invariant trials.extends(old trials) and 0 <= index <= kept.size
+    invariant trials.verdict(kept) == false and are_allowed(trials.record, kept)
+    invariant every i in 0..index { must_stay(trials, kept, i) }
+    invariant if (old trials).agrees_with(test) {
+      trials.agrees_with(test) and every i in 0..index { is_needed(test, trials.record, kept, i) }
+    }
+
     fewer = mended(trials.record, without(kept, index))
     if fewer.size >= kept.size or trials.passes(fewer, test) {
       index += 1
@@ -182,4 +205,22 @@ internal fn prune_mended<E>(
   }
 
   kept
+}
+
+// Without this edit, the rest break a known assumption, or have been seen to pass.
+internal spec fn must_stay(trials: Trials, edits: [Edit], i: Int) -> Bool {
+  are_allowed(trials.record, without(edits, i)) returns _
+    and (not are_allowed(trials.record, without(edits, i))
+      or trials.verdict(without(edits, i)) == true)
+}
+
+// The same, of the test itself.
+internal spec fn is_needed<E>(
+  test: fn(Layout) -> Bool fails E,
+  record: Record,
+  edits: [Edit],
+  i: Int,
+) -> Bool {
+  are_allowed(record, edits.without(i)) returns _
+    and (not are_allowed(record, edits.without(i)) or gives(test, record, edits.without(i), true))
 }

@@ -3,16 +3,23 @@
 part proofs/lemmas
 
 import ./fieldshuffle {
-  Change, Field, Finding, GapLimit, Layout, Record, TestError, Tries, explore, original, rearranged,
-  shuffled,
+  Assumption, Change, Field, Finding, GapLimit, Layout, Record, TestError, Tries, explore, original,
+  rearranged, shuffled,
 }
 import ./change { are_within_limit, stand_for, to_edits }
+import ./mend { are_allowed }
 import ./place { Edit, Placement, is_original }
 
 // What a user gives to `Record`.
-pub data Description { fields: List<Field>, pinned: List<Str>, groups: List<List<Str>>, size: Int? }
+pub data Description {
+  fields: List<Field>,
+  pinned: List<Str>,
+  groups: List<List<Str>>,
+  size: Int?,
+  known: List<Assumption>,
+}
 
-fn Description.record(self) -> Record { Record(@fields, @pinned, @groups, @size) }
+fn Description.record(self) -> Record { Record(@fields, @pinned, @groups, @size, @known) }
 
 // Rule 6 of NOTES.md. It only goes by the description, and by what the layout answers for a name.
 // `allows` adds that things are aligned, which leaves just one value in each of these ranges.
@@ -34,25 +41,38 @@ spec fn end_before(fields: [Field], i: Int, layout: Layout) -> Int {
   if i == 0 { 0 } else { layout.offset(fields[i - 1].name) + fields[i - 1].size }
 }
 
+// What each assumption means, in the same terms.
+spec fn is_kept(assumption: Assumption, layout: Layout) -> Bool {
+  match assumption {
+    :adjacent(a, b) => layout.offset(a) + layout.size_of(a) == layout.offset(b)
+    :distance(a, b, bytes) => layout.offset(a) + bytes == layout.offset(b)
+    :order(a, b) => layout.offset(a) + layout.size_of(a) <= layout.offset(b)
+    :offset(a, at) => layout.offset(a) == at
+    :size(bytes) => layout.size() == bytes
+  }
+}
+
 // Rules 1 and 2 of NOTES.md, in the same terms. `start` is the original layout.
 spec fn Description.allows(self, layout: Layout, start: Layout) -> Bool {
-  layout.size() >= start.size() and every i, field in @fields {
-    at = layout.offset(field.name)
-    layout.size_of(field.name) == field.size
-      and 0 <= at <= layout.size() - field.size
-      and field.alignment > 0
-      and at % field.alignment == 0
-      and layout.size() % field.alignment == 0
-      and (if @pinned.has(field.name) { at == start.offset(field.name) })
-      and every other in @fields[..i] {
-        other_at = layout.offset(other.name)
-        (at + field.size <= other_at or other_at + other.size <= at) and every group in @groups {
-          if group.has(field.name) and group.has(other.name) {
-            at - other_at == start.offset(field.name) - start.offset(other.name)
+  layout.size() >= start.size()
+    and (every known in @known { is_kept(known, layout) })
+    and every i, field in @fields {
+      at = layout.offset(field.name)
+      layout.size_of(field.name) == field.size
+        and 0 <= at <= layout.size() - field.size
+        and field.alignment > 0
+        and at % field.alignment == 0
+        and layout.size() % field.alignment == 0
+        and (if @pinned.has(field.name) { at == start.offset(field.name) })
+        and every other in @fields[..i] {
+          other_at = layout.offset(other.name)
+          (at + field.size <= other_at or other_at + other.size <= at) and every group in @groups {
+            if group.has(field.name) and group.has(other.name) {
+              at - other_at == start.offset(field.name) - start.offset(other.name)
+            }
           }
         }
-      }
-  }
+    }
 }
 
 pub proof fn original_is_as_described(description: Description) {
@@ -141,7 +161,9 @@ pub fn explore_any_test(
   // Rule 5.
   claim if succeeds and result is some(finding) and are_within_limit(record, finding.changes) {
     every i in 0..finding.changes.size {
-      not failing.has(rearranged(record, finding.changes.without(i)).placement)
+      (rearranged(record, finding.changes.without(i)) fails :breaks(known)
+          and record.known.has(known))
+        or not failing.has(rearranged(record, finding.changes.without(i)).placement)
     }
   }
 
@@ -169,10 +191,7 @@ pub fn explore_described(
 
   record = description.record()
   explore(record, seed, tries, max_gap, layout => {
-    prove if original(record) returns start { description.allows(layout, start) } by {
-      if original(record) returns start { is_allowed(description, record, layout, start) }
-    }
-
+    proof may_be_handed(description, record, layout)
     any_test(layout, failing)
   })
 }

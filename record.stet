@@ -2,7 +2,7 @@
 
 import graph { UnionFind }
 import ./assumption { Assumption }
-import ./place { place }
+import ./mend { are_allowed, first_broken }
 
 // The largest record, in bytes. It leaves room to add up any number of gaps without overflow.
 pub const max_size = 1 << 32
@@ -213,25 +213,31 @@ pub fn Record.new(
   size: Int? = none,
   known: [Assumption] = [],
 ) -> Record fails DescriptionError {
-  record = bare_record(fields, pinned, groups, size)
-  check_known(record, known)
-  record.declaring(known)
+  claim if succeeds { result.known == known and are_allowed(result, []) }
+
+  record = bare_record(fields, pinned, groups, size).declaring(known)
+  check_known(record)
+  record
 }
 
-fn check_known(record: Record, known: [Assumption]) fails DescriptionError {
-  original = place(record, [])
-  for assumption in known {
+fn check_known(record: Record) fails DescriptionError {
+  claim if succeeds {
+    are_allowed(record, []) returns _ and are_allowed(record, [])
+  }
+
+  untrue = first_broken(record, [])
+  for assumption in record.known {
     names = assumption.fields()
     if names.first_where(name => not record.catalog.positions.has(name)) is some(name) {
       fail :assumes_unknown_field(assumption, name)
     }
 
     if names is [first, second] and first == second { fail :assumes_field_twice(assumption) }
-    if not assumption.holds(record.catalog, original) { fail :untrue_assumption(assumption) }
+    if untrue == assumption { fail :untrue_assumption(assumption) }
   }
 }
 
-// The same record, with more assumptions. They have to be ones that `check_known` accepts.
+// The same record, with more assumptions. They aren't checked.
 internal fn Record.declaring(self, more: [Assumption]) -> Record {
   Record { ..self, known: @known + more }
 }

@@ -5,7 +5,7 @@ import ./blame { blame }
 import ./change { Change, are_within_limit, stand_for, to_changes, to_edits }
 import ./layout { Layout }
 import ./mend { are_allowed, arrange }
-import ./narrow { bisect, prune, prune_mended, without }
+import ./narrow { bisect, is_needed, must_stay, prune, prune_mended, without }
 import ./place { Edit, are_sound }
 import ./record { Record }
 import ./shuffle { GapLimit, shuffled_edits }
@@ -56,15 +56,6 @@ spec fn is_minimal<E>(test: fn(Layout) -> Bool fails E, record: Record, edits: [
     and every i in 0..edits.size { is_needed(test, record, edits, i) }
 }
 
-spec fn is_needed<E>(
-  test: fn(Layout) -> Bool fails E,
-  record: Record,
-  edits: [Edit],
-  i: Int,
-) -> Bool {
-  not are_allowed(record, edits.without(i)) or gives(test, record, edits.without(i), true)
-}
-
 internal fn find<E>(
   record: Record,
   seed: Int,
@@ -76,6 +67,8 @@ internal fn find<E>(
     any edits: List<Edit> {
       stand_for(record, finding.changes, edits)
         and is_minimal(test, record, edits)
+        and are_allowed(record, edits) returns _
+        and are_allowed(record, edits)
         and Layout(record, edits) returns _
         and identical(finding.example, Layout(record, edits))
     }
@@ -93,6 +86,11 @@ internal fn find<E>(
     finding.seed == seed
       and 0 <= finding.index < tries
       and gives(test, record, shuffled_edits(record, seed, finding.index, max_gap), false)
+  }
+
+  // A test that goes by the layout alone, and has no errors of its own, is never unrepeatable.
+  claim if fails TestError(why) and every layout: Layout { test(layout) returns _ } {
+    why == :original_fails and gives(test, record, [], false)
   }
 
   var trials = Trials(record)
@@ -134,10 +132,13 @@ internal fn narrow<E>(
 ) -> List<Edit> fails E {
   proved require trials.verdict(edits) == false
   claim if succeeds and (old trials).agrees_with(test) { is_minimal(test, trials.record, result) }
-  claim if succeeds { trials.verdict(result) == false }
+  claim if succeeds {
+    trials.verdict(result) == false and are_allowed(trials.record, result)
+  }
+
   claim if succeeds and are_sound(trials.record, edits) { are_sound(trials.record, result) }
   claim if succeeds {
-    every i in 0..result.size { trials.verdict(without(result, i)) == true }
+    every i in 0..result.size { must_stay(trials, result, i) }
   }
 
   // If the failure doesn't need the new order, undo all of the moves at once.

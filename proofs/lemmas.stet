@@ -10,6 +10,10 @@ proof fn is_allowed(description: Description, record: Record, layout: Layout, st
 
   finds_members(layout)
   finds_members(start)
+  prove every known in description.known { is_kept(known, layout) } by {
+    means_the_same(known, layout)
+  }
+
   members = record.catalog.members
   prove every last in 0..members.size {
     every first in 0..last {
@@ -23,6 +27,20 @@ proof fn is_allowed(description: Description, record: Record, layout: Layout, st
   } by {
     keeps_spacing(layout, first, last)
   }
+}
+
+// The same, for a caller that doesn't have the original at hand.
+proof fn may_be_handed(description: Description, record: Record, layout: Layout) {
+  require description.record() returns made and identical(made, record)
+  require layout.is_of(record)
+  claim if original(record) returns start { description.allows(layout, start) }
+
+  if original(record) returns start { is_allowed(description, record, layout, start) }
+}
+
+// The package's own test of an assumption agrees with a user's.
+proof fn means_the_same(assumption: Assumption, layout: Layout) {
+  claim if assumption.holds(layout.catalog, layout.placement) { is_kept(assumption, layout) }
 }
 
 // Looking a field up by its name doesn't panic, and finds that field.
@@ -46,13 +64,27 @@ proof fn keeps_spacing(layout: Layout, first: Int, last: Int) {
   if first < last { keeps_spacing(layout, first, last - 1) }
 }
 
+// `rearranged` gives the layout of these edits, unless it names a known assumption that they break.
+spec fn gives_layout(record: Record, changes: [Change], edits: [Edit]) -> Bool {
+  if are_allowed(record, edits) {
+    rearranged(record, changes) returns layout and identical(layout, Layout(record, edits))
+  } else {
+    rearranged(record, changes) fails :breaks(known) and record.known.has(known)
+  }
+}
+
+spec fn can_be_laid_out(record: Record, edits: [Edit]) -> Bool {
+  are_allowed(record, edits) returns _
+    and (not are_allowed(record, edits) or Layout(record, edits) returns _)
+}
+
 // Changes give the layout of whatever edits they stand for, and still do with any one left out.
 proof fn all_replay(record: Record, changes: List<Change>) {
   claim every edits: List<Edit> {
     if stand_for(record, changes, edits)
         and are_within_limit(record, changes)
-        and Layout(record, edits) returns _ {
-      rearranged(record, changes) returns layout and identical(layout, Layout(record, edits))
+        and can_be_laid_out(record, edits) {
+      gives_layout(record, changes, edits)
     }
   } by {
     replays(record, changes, edits)
@@ -62,9 +94,8 @@ proof fn all_replay(record: Record, changes: List<Change>) {
     every i in 0..edits.size {
       if stand_for(record, changes, edits)
           and are_within_limit(record, changes)
-          and Layout(record, edits.without(i)) returns _ {
-        rearranged(record, changes.without(i)) returns layout
-          and identical(layout, Layout(record, edits.without(i)))
+          and can_be_laid_out(record, edits.without(i)) {
+        gives_layout(record, changes.without(i), edits.without(i))
       }
     }
   } by {
@@ -75,17 +106,16 @@ proof fn all_replay(record: Record, changes: List<Change>) {
 proof fn replays(record: Record, changes: List<Change>, edits: List<Edit>) {
   require stand_for(record, changes, edits),
     are_within_limit(record, changes),
-    Layout(record, edits) returns _
-  claim rearranged(record, changes) returns layout and identical(layout, Layout(record, edits))
+    can_be_laid_out(record, edits)
+  claim gives_layout(record, changes, edits)
 
   prove to_edits(record, changes) returns found and found == edits
 }
 
 proof fn replays_without(record: Record, changes: List<Change>, edits: List<Edit>, i: Int) {
   require stand_for(record, changes, edits), are_within_limit(record, changes), 0 <= i < edits.size
-  require Layout(record, edits.without(i)) returns _
-  claim rearranged(record, changes.without(i)) returns layout
-    and identical(layout, Layout(record, edits.without(i)))
+  require can_be_laid_out(record, edits.without(i))
+  claim gives_layout(record, changes.without(i), edits.without(i))
 
   replays(record, changes.without(i), edits.without(i))
 }
