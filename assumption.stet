@@ -37,8 +37,41 @@ internal fn Assumption.fields(self) -> List<Text> {
   }
 }
 
+// What `holds` works out, in a form that a claim can use, since it can't panic.
+internal spec fn Assumption.is_true_of(self, catalog: Catalog, placement: Placement) -> Bool {
+  @is_about(catalog) and match self {
+    :adjacent(a, b) => end_in(catalog, placement, a) == start_in(catalog, placement, b)
+    :distance(a, b, bytes) =>
+      start_in(catalog, placement, a) + bytes == start_in(catalog, placement, b)
+    :order(a, b) => end_in(catalog, placement, a) <= start_in(catalog, placement, b)
+    :offset(a, at) => start_in(catalog, placement, a) == at
+    :size(bytes) => placement.size == bytes
+  }
+}
+
+// The fields that it names are real.
+internal spec fn Assumption.is_about(self, catalog: Catalog) -> Bool {
+  match self {
+    :adjacent(a, b) | :distance(a, b, _) | :order(a, b) =>
+      catalog.positions.has(a) and catalog.positions.has(b)
+    :offset(a, _) => catalog.positions.has(a)
+    :size(_) => true
+  }
+}
+
+spec fn start_in(catalog: Catalog, placement: Placement, name: Str) -> Int {
+  placement.offsets.get(catalog.positions.get(name) else 0) else 0
+}
+
+spec fn end_in(catalog: Catalog, placement: Placement, name: Str) -> Int {
+  start_in(catalog, placement, name)
+    + (catalog.members.get(catalog.positions.get(name) else 0)?.size else 0)
+}
+
 // One that names a field that isn't there never holds.
 internal fn Assumption.holds(self, catalog: Catalog, placement: Placement) -> Bool {
+  claim result == @is_true_of(catalog, placement)
+
   match self {
     :adjacent(first, second) => room_between(catalog, placement, first, second) == 0
     :distance(first, second, bytes) => {
@@ -93,6 +126,8 @@ internal fn Fact.sort_key(self) -> (Bool, List<Size>, Bool) {
 internal fn Fact.is_distance(self) -> Bool { self is :distance(_, _) | :offset(_) }
 
 internal fn Fact.named(self, record: Record) -> Assumption {
+  claim result.is_about(record.catalog)
+
   match self {
     :distance(a, b) => spacing(record.last_member(a), record.first_member(b))
     :order(a, b) => :order(record.last_member(a).name, record.first_member(b).name)

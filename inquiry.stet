@@ -1,7 +1,7 @@
 // Runs the searches that make up a survey, and remembers what all of them have shown. Each search
 // is of the user's record, with some more assumptions declared.
 
-import ./assumption { Fact, each_fact }
+import ./assumption { Assumption, Fact, each_fact }
 import ./blame { blame }
 import ./layout { Layout }
 import ./mend { arrange }
@@ -10,7 +10,7 @@ import ./place { Edit, Placement, place }
 import ./record { Record }
 import ./search { TestError, narrow, repeats }
 import ./shuffle { GapLimit, shuffled_edits }
-import ./trials { Trials }
+import ./trials { Trials, gives }
 
 internal type Inquiry {
   internal readonly record: read Record,
@@ -28,10 +28,35 @@ internal fn Inquiry.new(record: Record, seed: Int, tries: Int, max_gap: GapLimit
 }
 
 internal fn assuming(record: Record, facts: [Fact]) -> Record {
-  record.declaring(facts.map(fact => fact.named(record)))
+  claim identical(result, record.declaring(names(record, facts)))
+  claim identical(result.catalog, record.catalog)
+    and result.known == record.known + names(record, facts)
+
+  record.declaring(names(record, facts))
 }
 
-internal fn Inquiry.absorb(edit self, trials: Trials) fails TestError {
+internal fn names(record: Record, facts: [Fact]) -> List<Assumption> {
+  claim result.size == facts.size and every i, fact in facts { result[i] == fact.named(record) }
+  claim every assumption in result { assumption.is_about(record.catalog) }
+
+  facts.map(fact => fact.named(record))
+}
+
+// The test passes on the original, and on all that a search would try.
+internal spec fn passes_search<E>(
+  test: fn(Layout) -> Bool fails E,
+  record: Record,
+  seed: Int,
+  tries: Int,
+  max_gap: GapLimit,
+) -> Bool {
+  gives(test, record, [], true) and every index in 0..tries {
+    shuffled_edits(record, seed, index, max_gap) returns _
+      and gives(test, record, shuffled_edits(record, seed, index, max_gap), true)
+  }
+}
+
+fn Inquiry.absorb(edit self, trials: Trials) fails TestError {
   @runs += trials.runs
   for placement, passed in trials.verdicts {
     if @verdicts.get_or_insert(placement, passed) != passed { fail :unrepeatable }
@@ -53,10 +78,22 @@ internal fn Inquiry.failure_keeping<E>(
   facts: [Fact],
   test: fn(Layout) -> Bool fails E,
 ) -> List<Edit>? fails E | TestError {
+  claim if succeeds and result is none {
+    assuming(@record, facts) returns _
+      and passes_search(test, assuming(@record, facts), @seed, @tries, @max_gap)
+  }
+
   if @example_keeping(facts) is some(example) { return example }
   record = assuming(@record, facts)
   var trials = Trials(record)
+  if not trials.passes([], test) {
+    @absorb(trials)  // If the original has passed before, this fails first.
+    fail TestError.original_fails
+  }
+
   for index in 0..@tries {
+    invariant trials.agrees_with(test) and passes_search(test, record, @seed, index, @max_gap)
+
     edits = shuffled_edits(record, @seed, index, @max_gap)
     if not trials.passes(edits, test) {
       @absorb(trials)
@@ -75,6 +112,10 @@ internal fn Inquiry.shrink<E>(
   failure: [Edit],
   test: fn(Layout) -> Bool fails E,
 ) -> List<Edit> fails E | TestError {
+  claim if succeeds {
+    assuming(@record, facts) returns _ and gives(test, assuming(@record, facts), result, false)
+  }
+
   record = assuming(@record, facts)
   var trials = Trials(record)
   example = @narrow_in(edit trials, failure, test)
@@ -104,6 +145,7 @@ fn Inquiry.narrow_in<E>(
   test: fn(Layout) -> Bool fails E,
 ) -> List<Edit> fails E | TestError {
   from constants
+  claim if succeeds { gives(test, trials.record, result, false) }
 
   if trials.passes(failure, test) { fail TestError.unrepeatable }
 

@@ -1,7 +1,7 @@
 // What a test is given: where each field is in one arrangement of a record.
 
-import ./mend { are_allowed, arrange, keeps_known }
-import ./place { Edit, Placement, is_legal, is_original }
+import ./mend { are_allowed, honors, mended }
+import ./place { Edit, Placement, is_legal, is_original, place }
 import ./record { Catalog, Record, is_indexed }
 
 pub type Layout {
@@ -16,7 +16,7 @@ Layout is Equal
 internal spec fn Layout.is_of(self, record: Record) -> Bool {
   identical(@catalog, record.catalog)
     and @placement.size >= record.size
-    and keeps_known(record, @placement)
+    and honors(record, @placement)
 }
 
 // Edits that would break a known assumption are mended first.
@@ -24,7 +24,12 @@ internal fn Layout.new(record: Record, edits: [Edit]) -> Layout {
   claim result.is_of(record)
   claim if edits.is_empty() and are_allowed(record, edits) { is_original(record, result.placement) }
 
-  Layout { catalog: record.catalog, placement: arrange(record, edits) }
+  unmended(record, mended(record, edits))
+}
+
+// This is apart from `Layout.new`, so that the proof of the type's claim needn't look into mending.
+fn unmended(record: Record, edits: [Edit]) -> Layout {
+  Layout { catalog: record.catalog, placement: place(record, edits) }
 }
 
 // The record's size in bytes, which is never less than the original's.

@@ -8,25 +8,20 @@ import ./restate { restate }
 import ./settle { settle }
 import ./unit { has_known_size, units_of }
 
-// The first known assumption that a placement breaks.
-fn broken_in(record: Record, placement: Placement) -> read Assumption? {
-  from record
-
-  record.known.first_where(known => not known.holds(record.catalog, placement))
-}
-
-internal fn keeps_known(record: Record, placement: Placement) -> Bool {
-  claim result == every known in record.known { known.holds(record.catalog, placement) }
-
-  broken_in(record, placement) is none
+// The part of rule 1 of NOTES.md that `is_legal` leaves out.
+internal spec fn honors(record: Record, placement: Placement) -> Bool {
+  every known in record.known { known.is_true_of(record.catalog, placement) }
 }
 
 // The first known assumption that these edits break as they stand.
 internal fn first_broken(record: Record, edits: [Edit]) -> read Assumption? {
   from record
   claim if result is some(broken) { record.known.has(broken) }
+  claim (result is none) == honors(record, place(record, edits))
 
-  if record.known.is_empty() { none } else { broken_in(record, place(record, edits)) }
+  if record.known.is_empty() { return none }
+  placement = place(record, edits)
+  record.known.first_where(known => not known.holds(record.catalog, placement))
 }
 
 internal fn are_allowed(record: Record, edits: [Edit]) -> Bool {
@@ -36,11 +31,9 @@ internal fn are_allowed(record: Record, edits: [Edit]) -> Bool {
 // Where the fields go once these edits are mended.
 internal fn arrange(record: Record, edits: [Edit]) -> Placement {
   claim is_legal(record.catalog, result) and result.size >= record.size
-  claim keeps_known(record, result)
-  claim result == place(record, mended(record, edits))
+  claim honors(record, result)
 
-  placement = place(record, edits)
-  if keeps_known(record, placement) { placement } else { place(record, mended(record, edits)) }
+  place(record, mended(record, edits))
 }
 
 // Returns edits that are allowed, and do as much as they can of what these do.

@@ -3,8 +3,8 @@
 part proofs/lemmas
 
 import ./fieldshuffle {
-  Assumption, Change, Field, Finding, GapLimit, Layout, Record, TestError, Tries, explore, original,
-  rearranged, shuffled,
+  Assumption, Change, Field, Finding, GapLimit, Layout, ListLimit, Record, Survey, TestError, Tries,
+  explore, original, rearranged, shuffled, survey,
 }
 import ./change { are_within_limit, stand_for, to_edits }
 import ./mend { are_allowed }
@@ -191,6 +191,110 @@ pub fn explore_described(
 
   record = description.record()
   explore(record, seed, tries, max_gap, layout => {
+    proof may_be_handed(description, record, layout)
+    any_test(layout, failing)
+  })
+}
+
+pub fn survey_any_test(
+  record: Record,
+  seed: Int,
+  tries: Tries,
+  max_gap: GapLimit,
+  limit: ListLimit,
+  failing: Set<Placement>,
+) -> Survey {
+  claim if succeeds { result.entries.size <= limit }
+
+  // Rule 11 of NOTES.md.
+  claim if succeeds and result.is_complete {
+    every i, entry in result.entries {
+      failing.has(entry.example.placement) and every j, other in result.entries {
+        is_kept(other.assumption, entry.example) == (j != i)
+      }
+    }
+  }
+
+  found = survey(record, seed, tries, max_gap, limit, layout => not failing.has(layout.placement))
+  prove every entry in found.entries {
+    every other in found.entries {
+      if other.assumption.is_about(entry.example.catalog) {
+        other.assumption.is_true_of(entry.example.catalog, entry.example.placement)
+          == is_kept(other.assumption, entry.example)
+      }
+    }
+  } by {
+    means_the_same(other.assumption, entry.example)
+  }
+
+  found
+}
+
+// Rule 10: after a complete survey, the same search finds nothing with its list declared.
+pub fn explore_after_survey(
+  record: Record,
+  seed: Int,
+  tries: Tries,
+  max_gap: GapLimit,
+  limit: ListLimit,
+  failing: Set<Placement>,
+) -> Finding? {
+  claim succeeds and result is none
+
+  found = survey(
+    record,
+    seed,
+    tries,
+    max_gap,
+    limit,
+    layout => not failing.has(layout.placement),
+  ) catch _ {
+    return none
+  }
+
+  if not found.is_complete { return none }
+  declared = record.declaring(found.assumptions())
+  prove original(declared) returns _ and not failing.has(original(declared).placement)
+  prove every index in 0..tries {
+    shuffled(declared, seed, index, max_gap) returns _
+      and not failing.has(shuffled(declared, seed, index, max_gap).placement)
+  }
+
+  explore_any_test(declared, seed, tries, max_gap, failing)
+}
+
+// The record in rule 10 is the one that a user gets by adding to the description's list.
+pub proof fn declaring_is_describing(description: Description, more: List<Assumption>) {
+  require description.known.size + more.size <= Size.max_items()
+  claim if description.record() returns record
+      and Record(
+        description.fields,
+        description.pinned,
+        description.groups,
+        description.size,
+        description.known + more,
+      ) returns described {
+    identical(described, record.declaring(more))
+  }
+}
+
+// Every layout that a test is handed during a survey is a legal one too.
+pub fn survey_described(
+  description: Description,
+  seed: Int,
+  tries: Tries,
+  max_gap: GapLimit,
+  limit: ListLimit,
+  failing: Set<Placement>,
+) -> Survey {
+  claim before any_test(layout, _) {
+    if description.record() returns record and original(record) returns start {
+      description.allows(layout, start)
+    }
+  }
+
+  record = description.record()
+  survey(record, seed, tries, max_gap, limit, layout => {
     proof may_be_handed(description, record, layout)
     any_test(layout, failing)
   })

@@ -2,14 +2,13 @@
 
 import ./assumption { Assumption, Fact }
 import ./change { Change, to_changes }
-import ./inquiry { Inquiry }
+import ./inquiry { Inquiry, assuming, names, passes_search }
 import ./layout { Layout }
 import ./mend { arrange }
 import ./place { Edit, place }
 import ./record { Record }
 import ./search { TestError }
 import ./shuffle { GapLimit, shuffled_edits }
-import ./trials { Trials }
 import ./weaken as weakening { tidy, weaken }
 
 pub data Entry {
@@ -55,6 +54,19 @@ Survey is Shown {
 // The listed assumptions, ready to be declared.
 pub fn Survey.assumptions(self) -> List<Assumption> { @entries.map(entry => entry.assumption) }
 
+// The example fails the test, and of these assumptions, it breaks just the one at `index`.
+internal spec fn singles_out<E>(
+  test: fn(Layout) -> Bool fails E,
+  listed: [Assumption],
+  index: Int,
+  example: Layout,
+) -> Bool {
+  test(example) returns passed and not passed and every i, assumption in listed {
+    assumption.is_about(example.catalog)
+      and assumption.is_true_of(example.catalog, example.placement) == (i != index)
+  }
+}
+
 internal fn take_survey<E>(
   record: Record,
   seed: Int,
@@ -63,9 +75,19 @@ internal fn take_survey<E>(
   limit: Int,
   test: fn(Layout) -> Bool fails E,
 ) -> Survey fails E | TestError {
-  var inquiry = Inquiry(record, seed, tries, max_gap), trials = Trials(record)
-  if not trials.passes([], test) { fail TestError.original_fails }
-  inquiry.absorb(trials)
+  proved require limit >= 1
+  claim if succeeds { result.entries.size <= limit }
+  claim if succeeds and result.is_complete {
+    passes_search(test, record.declaring(result.assumptions()), seed, tries, max_gap)
+  }
+
+  claim if succeeds and result.is_complete {
+    every index, entry in result.entries {
+      singles_out(test, result.assumptions(), index, entry.example)
+    }
+  }
+
+  var inquiry = Inquiry(record, seed, tries, max_gap)
 
   // The working list may outgrow the limit, since some of its guesses will be dropped. A test that
   // fits no list could have it add and drop them for ages, so the rounds are limited too.
@@ -115,6 +137,9 @@ fn partial_list<E>(
   limit: Int,
   test: fn(Layout) -> Bool fails E,
 ) -> List<Entry> fails E | TestError {
+  proved require limit >= 0
+  claim if succeeds { result.size <= limit }
+
   record = inquiry.record
   var facts = List<Fact>(), picks = List<(Fact, List<Edit>)>()
   while picks.size < limit and inquiry.example_keeping(facts) is some(failure) {
@@ -127,32 +152,65 @@ fn partial_list<E>(
   }
 
   picks.sort_by(((fact, _)) => fact.sort_key())
-  picks.map(((fact, example)) => to_entry(record, fact, example))
+  picks.map(((fact, example)) => to_entry(record, fact.named(record), example))
 }
 
 // A list isn't enough if some example keeps all of it, though its own search missed that.
 type Outcome = justified(List<Entry>) | needless(Size) | not_enough
 
+spec fn are_justified<E>(
+  test: fn(Layout) -> Bool fails E,
+  listed: [Assumption],
+  entries: [Entry],
+) -> Bool {
+  entries.size <= listed.size and every index, entry in entries {
+    entry.assumption == listed[index] and singles_out(test, listed, index, entry.example)
+  }
+}
+
 // Looks for an example for each fact, that breaks it and keeps the others.
 fn justify<E>(edit inquiry: Inquiry, facts: [Fact], test: fn(Layout) -> Bool fails E) -> Outcome
     fails E | TestError {
+  claim if succeeds and result is :justified(entries) {
+    names(inquiry.record, facts) returns _
+      and entries.size == facts.size
+      and are_justified(test, names(inquiry.record, facts), entries)
+  }
+
   record = inquiry.record
+  listed = names(record, facts)
   var entries = List<Entry>()
-  for index, fact in facts {
+  for index, assumption in listed {
+    invariant entries.size == index and are_justified(test, listed, entries)
+
     others = facts[..index] + facts[index + 1..]
     failure = inquiry.failure_keeping(others, test) else return :needless(index)
-    entry = to_entry(record, fact, inquiry.shrink(others, failure, test))
+    entry = to_entry(assuming(record, others), assumption, inquiry.shrink(others, failure, test))
     if entry.assumption.holds(record.catalog, entry.example.placement) { return :not_enough }
+    prove entry.assumption == listed[index]
+    prove test(entry.example) returns passed and not passed
+    prove every i, other in facts {
+      i == index or other == others[if i < index { i } else { i - 1 }]
+    }
+
+    prove every i, other in listed {
+      i == index or other == names(record, others)[if i < index { i } else { i - 1 }]
+    }
+
+    prove every other in names(record, others) {
+      other.is_true_of(record.catalog, entry.example.placement)
+    }
+
+    prove singles_out(test, listed, index, entry.example)
     entries.push(entry)
   }
 
   :justified(entries)
 }
 
-fn to_entry(record: Record, fact: Fact, edits: [Edit]) -> Entry {
-  Entry {
-    assumption: fact.named(record),
-    example: Layout(record, edits),
-    changes: to_changes(record, edits),
-  }
+fn to_entry(record: Record, take assumption: Assumption, edits: [Edit]) -> Entry {
+  claim result.assumption == assumption and result.example.is_of(record)
+  claim Layout(record, edits) returns _ and identical(result.example, Layout(record, edits))
+
+  Entry { assumption, example: Layout(record, edits), changes: to_changes(record, edits) }
 }

@@ -40,7 +40,9 @@ proof fn may_be_handed(description: Description, record: Record, layout: Layout)
 
 // The package's own test of an assumption agrees with a user's.
 proof fn means_the_same(assumption: Assumption, layout: Layout) {
-  claim if assumption.holds(layout.catalog, layout.placement) { is_kept(assumption, layout) }
+  claim if assumption.is_about(layout.catalog) {
+    assumption.is_true_of(layout.catalog, layout.placement) == is_kept(assumption, layout)
+  }
 }
 
 // Looking a field up by its name doesn't panic, and finds that field.
