@@ -1,5 +1,5 @@
 import ./fieldshuffle { explore, original, rearranged, survey }
-import ./samples { Pick, Sample, Sketch, connection, is_kept, is_lucky, words }
+import ./samples { Pick, Sample, Sketch, connection, is_kept, is_lucky, numbers, words }
 
 fn keeps_all(assumptions: [Assumption], layout: Layout) -> Bool {
   assumptions.all(one => is_kept(one, layout))
@@ -109,6 +109,12 @@ test "distances that overlap aren't tied to each other, or to a bystander" {
     :offset("f11", 44),
   ]
   expect_exact(planted, [], known => words(24, known: known))
+}
+
+test "in a small record with no room to spare, offsets don't stand in for two neighbors" {
+  fields = numbers([("magic", 4), ("address", 4), ("port", 2), ("sent", 4), ("received", 4)])
+  planted: List<Assumption> = [:order("address", "port"), :adjacent("sent", "received"), :size(20)]
+  expect_exact(planted, [], known => Record(fields, ["magic"], known: known))
 }
 
 test "a test that always passes gets an empty list, which is complete" {

@@ -6,7 +6,7 @@ import ./inquiry { Inquiry, assuming }
 import ./layout { Layout }
 import ./record { Record }
 import ./search { TestError }
-import ./unit { Unit, units_of }
+import ./unit { Unit, has_known_size, units_of }
 
 // Units that a list's distances tie together, in their original order. Those that its offsets fix
 // are tied to `start`, which stands for the start of the record.
@@ -55,13 +55,17 @@ const runs_per_fact = 16
 
 // Given tidy facts that are enough for the test, leaves out whatever it can pass without. What's
 // left may not be enough, since a needless distance may have kept an order that's needed.
-// `checked` has the orders and the clusters' links that have had their turn.
+// `checked` has the orders, the clusters' links and the whole lists that have had their turn.
 internal fn weaken<E>(
   edit inquiry: Inquiry,
   edit checked: Set<List<Fact>>,
   facts: [Fact],
   test: fn(Layout) -> Bool fails E,
 ) -> List<Fact> fails E | TestError {
+  if can_start_over(edit inquiry, edit checked, facts, test) {
+    return facts.filter(fact => not fact.is_distance())
+  }
+
   var kept = copy facts, pending = clusters(inquiry.record, facts)
   while pending.pop() is some(cluster) {
     tied = links(cluster)
@@ -93,6 +97,30 @@ internal fn weaken<E>(
   }
 
   tidy(inquiry.record, kept)
+}
+
+// Within a known size, a few wrong links can together leave a field nowhere else to go, and so
+// stand in for a right one. Then none can be dropped by itself, so this drops them all at once.
+fn can_start_over<E>(
+  edit inquiry: Inquiry,
+  edit checked: Set<List<Fact>>,
+  facts: [Fact],
+  test: fn(Layout) -> Bool fails E,
+) -> Bool fails E | TestError {
+  tied = facts.filter(fact => fact.is_distance())
+  if tied.size < 2 or checked.has(facts) or not has_known_size(assuming(inquiry.record, facts)) {
+    return false
+  }
+
+  checked.add(copy facts)
+
+  // With so little declared, few arrangements pass, so this takes more runs to be sure.
+  inquiry.can_do_without(
+    tied[0],
+    facts.filter(fact => not fact.is_distance()),
+    4 * runs_per_fact,
+    test,
+  )
 }
 
 // A large cluster has too many parts to try them all.
