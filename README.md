@@ -39,7 +39,28 @@ Arrangement 1 of seed 1 fails. After 11 runs, it comes down to:
 Failing layout: magic@0 address@4 port@8 sent@12 received@20 (24 bytes)
 ```
 
-One search reports one failure. Mend the code, or declare the constraint, and search again. demo/main.stet does that twice over. To run it, use `stet build demo/main.stet -o tmp/demo && tmp/demo`.
+One search reports one failure. Mend the code, or declare the assumption, and search again. demo/main.stet does that twice over. To run it, use `stet build demo/main.stet -o tmp/demo && tmp/demo`.
+
+**To get the whole list at once,** take a survey. You can hand its assumptions back as `known`, and then every layout keeps them.
+
+```stet
+fn works(layout: Layout) -> Bool {
+  layout.offset("address") < layout.offset("port")
+    and layout.offset("sent") + 4 == layout.offset("received")
+    and layout.size() == 20
+}
+
+// In main, with `survey` imported too:
+found = survey(Record(fields, pinned: ["magic"]), seed: 1, test: works)
+Console.print("{found}")
+declared = Record(fields, pinned: ["magic"], known: found.assumptions())
+```
+```text
+- address comes before port, which is broken by: port moves before address
+- received directly follows sent, which is broken by: sent moves before port
+- the record's size is 20 bytes, which is broken by: a gap of 4 bytes at the end
+Complete after 104 runs. With this list declared, a search passes on 6 different layouts.
+```
 
 **If your code may panic** on a strange layout, as by running off the end of the bytes, have that count as a failure. Otherwise it ends the program. With `import tasks`, pass this as the test:
 
@@ -49,45 +70,65 @@ layout => tasks.isolated(() => reset_works(layout)) catch tasks.StopReport(_) { 
 
 | Call | What it does |
 |-|-|
-| `Record(fields, pinned, groups, size)` | Describes a record. All but `fields` are optional. List the fields in memory order. One without an `offset` goes where a C compiler would put it. |
+| `Record(fields, pinned, groups, size, known)` | Describes a record. All but `fields` are optional. List the fields in memory order. One without an `offset` goes where a C compiler would put it. `known` lists assumptions that are true of the original, such as `[:order("port", "sent"), :size(20)]`. |
 | `explore(record, seed, tries, max_gap, test)` | Runs the test on the original and on `tries` arrangements (100), with gaps of up to `max_gap` bytes (16) before alignment. Returns a `Finding`, or none if they all pass. It fails if the original doesn't pass, or if the test is caught giving two verdicts on one layout. |
+| `survey(record, seed, tries, max_gap, limit, test)` | Returns a `Survey` of up to `limit` (32) assumptions that the test relies on, beyond the known ones. It fails for the same reasons as `explore`. |
 | `original(record)` | Returns the layout that you described. |
 | `shuffled(record, seed, index, max_gap)` | Returns one of a seed's arrangements. |
-| `rearranged(record, changes)` | Returns the layout for changes such as `[:gap_before("received", 4)]`, so that you can keep an example as a regression test. It fails with `:too_large` if the gaps add up to more than 2^55 bytes, once each is rounded up for alignment. |
+| `rearranged(record, changes)` | Returns the layout for changes such as `[:gap_before("received", 4)]`, so that you can keep an example as a regression test. It fails with `:too_large` if the gaps add up to more than 2^55 bytes, once each is rounded up for alignment, and with `:breaks(assumption)` if the layout that they lead to together breaks a known one. |
 | `layout.size()`, `offset(name)`, `size_of(name)` | Say where things are. |
 | `layout.blank()`, `read(bytes, name)`, `write(edit bytes, name, value)` | Make a record's bytes, and reach a field in them. |
 
-A `Finding` has the failing `example`, its remaining `changes`, and one of `assumptions` for each change. A change is one move or one gap. An assumption is that two fields are adjacent, a fixed distance apart or in a certain order, that a field has a fixed offset, or that the record has a fixed size. One of another kind, such as "this offset fits in a byte", is reported as the nearest of these.
+A `Finding` has the failing `example`, its remaining `changes`, and one of `assumptions` for each change. A change is one move or one gap. An assumption is that two fields are adjacent (`:adjacent(a, b)`), a fixed distance apart (`:distance(a, b, bytes)`) or in a certain order (`:order(a, b)`), that a field has a fixed offset (`:offset(a, at)`), or that the record has a fixed size (`:size(bytes)`). One of another kind, such as "this offset fits in a byte", is reported as the nearest of these.
 
-The example and its changes are certain. If your test relies on one fixed distance and nothing else, the report names that distance, whatever is pinned between its two fields, or one that holds in just the same arrangements. Otherwise an assumption is only the best fit for the verdicts that were seen. It can be of the wrong kind, or name the wrong fields, mostly in these cases:
+A `Survey` has `entries`, each with an `assumption`, an `example` that breaks it and fails your test, and that example's `changes`. If it `is_complete`, the same search passes once the list is declared, and `layouts` says how many different layouts that covers, counting the original. A clean result over few of them says little. It also has its number of `runs`.
+
+The examples and their changes are certain. If you've declared no assumptions, and your test relies on one fixed distance and nothing else, a search or a survey names that distance, whatever is pinned between its two fields, or one that holds in just the same arrangements. Otherwise an assumption is only the best fit for the verdicts that were seen. It can be of the wrong kind, or name the wrong fields, mostly in these cases:
 - Your code relies on several things at once, or on something of another kind.
 - It relies on the order of a field that has no bytes.
+- What you've declared leaves the fields little room to move, as a known size does in a record with no padding.
+
+A survey tests its guesses against each other, so it does better than a search on several assumptions. test/drawn_surveys.stet draws tests with two to four, of all five kinds, on records of mixed sizes with one field in eight pinned. Every survey there is complete, and its list is:
+
+| Fields | Tests | Exactly right | Other words for the same | Wrong | Average runs |
+|-:|-:|-:|-:|-:|-:|
+| 12 | 500 | 352 (70%) | 135 | 13 | 280 |
+| 60 | 500 | 468 (94%) | 31 | 1 | 335 |
+| 400 | 50 | 49 (98%) | 1 | 0 | 546 |
+
+"Other words for the same" is a list that no sampled arrangement tells from the drawn one, such as two offsets for an offset and a distance. A test that fits none of the five kinds can take thousands of runs to survey.
 
 ## What's proved
-These hold for any description that `Record` accepts. proved.stet has the claims about descriptions and searches.
-- Every layout that your test is handed, or that `original`, `shuffled` or `rearranged` returns, is legal by what `offset`, `size_of` and `size` answer. Each field has its size, is aligned and is inside the record, and no two overlap. Pinned fields are where they were, a group's fields keep their order and spacing, and the record is no smaller than the original.
+These hold for any description that `Record` accepts. proved.stet has the claims about descriptions, searches and surveys.
+- Every layout that your test is handed, in a search or a survey, or that `original`, `shuffled` or `rearranged` returns, is legal by what `offset`, `size_of` and `size` answer. Each field has its size, is aligned and is inside the record, and no two overlap. Pinned fields are where they were, a group's fields keep their order and spacing, and the record is no smaller than the original. It also keeps every known assumption, which is checked on every layout, as the next section says.
 - `read` returns just a field's bytes. `write` replaces just those, so it never damages another field.
 - With no changes you get the layout that you described, with a C compiler's offsets and size where you gave none.
 - A search is refused only if your test fails on the original. Otherwise it reports the first of the seed's arrangements that fails, as `shuffled` gives them, and returns none only if they all pass.
-- The example fails your test. Giving its `changes` to `rearranged` returns that example, and with any one of them left out, returns a layout that passes.
-- `rearranged` never lays out more than 2^55 bytes of gaps. Within that limit, it accepts any changes that are each valid. Which ones are valid, and how far a gap is rounded up, are only tested.
+- The example fails your test. Giving its `changes` to `rearranged` returns that example, and with any one of them left out, returns a layout that passes, or fails with `:breaks` and an assumption that you declared.
+- If a survey says that it's complete, the same search finds nothing once its list is added to `known`. Each of its examples fails your test, breaks its own assumption and keeps all of the others. No survey lists more than its limit.
+- `rearranged` never lays out more than 2^55 bytes of gaps. Within that limit, it accepts any changes that are each valid, unless together they break a known assumption. Which ones are valid, and how far a gap is rounded up, are only tested.
 - Choosing between equally likely assumptions takes at most 12 runs for each change, and 2 × (b + 1) more in all, where b is the number of binary digits in the number of fields. For one change, that's 32 runs among 400 fields, and 42 among 10,000.
 
 Where the proofs stop:
-- They're about calls that return. That a search ends, and that the package doesn't panic, are only tested.
-- Those about a search are for a test that goes by the layout alone, and has no errors of its own.
-- Replaying `changes` is proved where their gaps, rounded up for alignment, add up to at most 2^55 bytes, since `rearranged` refuses more.
+- They're about calls that return. That a search or a survey ends, and that the package doesn't panic, are only tested.
+- Those about a search or a survey are for a test that goes by the layout alone, and has no errors of its own.
+- That a survey ever gets to be complete, and that `Record` accepts its list, are only tested.
+- Replaying a finding's `changes` is proved where their gaps, rounded up for alignment, add up to at most 2^55 bytes, since `rearranged` refuses more.
 
 ## What's checked on every search
-This is for a test that's flaky. Before a finding is returned, your test is run again on the example, which has to fail, and with each change undone, which has to pass. Otherwise the search fails with `:unrepeatable`.
+- This is for a test that's flaky. Before a finding or a survey's entry is returned, your test is run again on the example, which has to fail, and with each change undone that can be, which has to pass. Otherwise the call fails with `:unrepeatable`.
+- Each layout is checked against the known assumptions before your test gets it. The code that makes it fit them isn't proved, and if it went wrong, the package would panic.
 
 ## What's only tested
 - A seed's arrangements vary in order and in gaps, and stay the same from one version to the next.
+- They stay varied under known assumptions, whose order and repeats make no difference.
 - Changes give the layout that a slow, plain version gives.
+- Changes that break known assumptions get the first of those named.
+- A survey's `changes` replay, and none of them can be undone. Its order, its counts, and the examples of an incomplete one are right.
 - A valid description is accepted, and an invalid one gets the right error.
 - The right assumption is named, apart from the cases above, and a report says it in the right words.
 - A test with one fixed distance has it named within 80 runs of the first failure among 400 fields, and 120 among 10,000.
-- Narrowing takes few runs, on records of up to 10,000 fields, and tries no layout that's far larger than the one that failed.
+- Narrowing takes few runs, on records of up to 10,000 fields, and tries no layout that's far larger than the one that failed. The second is only tested with no known assumptions.
 
 bench/main.stet measures the package's own work, on records with pins and groups and a test with one assumption:
 
@@ -97,6 +138,8 @@ bench/main.stet measures the package's own work, on records with pins and groups
 | 1,000 | 25 µs | 19 to 41 | 10 ms |
 | 10,000 | 0.3 ms | 22 to 58 | 2 s |
 
-The time to explain a failure grows with the square of the number of fields, or faster, and is about a minute at 40,000.
+The time to explain a failure grows with the square of the number of fields, or faster, and is about a minute at 40,000. With a known size, an arrangement takes about 0.3 ms among 400 fields, and 20 ms among 10,000, where a survey that finds two assumptions takes 10 s.
 
 A failure that needs several changes at once takes about that many runs for each of them. A limit that many small changes cross together, such as "these two fields are under 256 bytes apart", usually comes down to one change too. About 1 such search in 100 does worse, most often when two fields have to come close, or many are pinned. It can then take around 1,000 runs and keep more changes, and another seed is likely to do better.
+
+In a large record with a known size and no padding, most fields can only trade places with others of their size. Narrowing there can take a few hundred runs, and keep dozens of changes.
