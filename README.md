@@ -124,7 +124,7 @@ Where the proofs stop:
 - They stay varied under known assumptions, whose order and repeats make no difference.
 - Changes give the layout that a slow, plain version gives.
 - Changes that break known assumptions get the first of those named.
-- A survey's `changes` replay, and none of them can be undone. Its order, its counts, and the examples of an incomplete one are right.
+- A survey's `changes` replay, and undoing any one passes or breaks a known or another listed assumption. Its order, its counts, and the examples of an incomplete one are right.
 - A valid description is accepted, and an invalid one gets the right error.
 - The right assumption is named, apart from the cases above, and a report says it in the right words.
 - A test with one fixed distance has it named within 80 runs of the first failure among 400 fields, and 120 among 10,000.
