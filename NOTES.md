@@ -1,21 +1,23 @@
 # Notes
 
 ## Open questions about the spec
-- Does a search still promise to name one fixed distance when assumptions are declared? The ticket lifts that promise for a survey, and says "otherwise names are a best fit". Rule 8 takes that to cover a search too, and takes "nothing is declared" to allow pins and groups.
+None.
 
 ## Rules that must always hold
 1. My test is never given a layout that breaks what I declared. Each field is aligned, pinned fields stay where they are, groups stay together, and every known assumption is kept.
 2. No two fields ever share a byte, and none sticks out of the record.
-3. The same seed gives me the same arrangements, whatever the order of my known assumptions, and however often one is repeated. With the same test, it gives me the same survey.
+3. The same seed gives me the same arrangements, whatever the order of my known assumptions, and however often one is repeated. With the same test and budget, it gives me the same survey.
 4. The example that's reported really fails my test.
 5. If I undo any one of the example's changes, my test passes, or else that breaks a declared assumption. In a survey, it may break another listed one instead.
 6. With no changes, I get exactly the layout that I described.
 7. Narrowing usually takes few runs of my test, even on a large record. That isn't a limit, and a search never gives up to save runs.
-8. When I've declared no assumptions, and my test relies on one fixed distance and nothing else, a search or a survey names that distance, or something that holds in just the same arrangements. The right name is worth more runs. Otherwise the name is only a best fit.
+8. When I've declared no assumptions, and my test relies on one fixed distance and nothing else, a search or a survey names that distance, or something that holds in just the same arrangements. Pins and groups don't lift that. The right name is worth more runs, so a survey whose budget stops it too soon lists nothing. Otherwise the name is only a best fit.
 9. Gaps that are too wide get me an error, and never a panic. Each counts toward the limit of 2^55 bytes at its width once it's rounded up for alignment.
 10. When a survey says that it's complete, declaring its list makes the same search pass.
 11. Each assumption in a complete survey has an example that fails my test, breaks that assumption and keeps all of the others.
 12. A survey always ends, and lists no more than my limit.
+13. A survey never runs my test more often than its budget. Every run counts, including those on the original and any that repeat a layout.
+14. A budget that's enough, even exactly, gives me just the survey that I'd get without one.
 
 ## Other rules that a user would notice
 - A description is refused if its own layout breaks its constraints, or if a group has an outsider between its fields. Groups that share a field count as one.
@@ -34,5 +36,7 @@
 - Narrowing may trade an arrangement's changes for others that fail too, such as a gap where a move had parted two neighbors. It may try gaps wider than `max_gap`, and layouts a few times the size of the arrangement that failed.
 - A report names a group by its first or last field. A fixed distance from a pinned field is reported as a fixed offset.
 - A survey lists what my test relies on beyond what I declared, each once. It's sorted by where the first field is in the original, and then the second, with the size last.
-- A survey's list is incomplete if it needs more than the limit, or if it hasn't settled after a few rounds for each assumption. Its count of layouts is then those that the search would try if they all passed.
+- A survey's list is incomplete if it needs more than the limit, if its budget stops it, or if it hasn't settled after a few rounds for each assumption. Its count of layouts is then those that the search would try if they all passed.
+- A budget stops a survey when it needs one more run. It says so even if it had outgrown its limit too.
+- A survey that its budget stops lists an assumption only if it has named it, and has an example that keeps rules 4 and 5 with no more runs. So it leaves out a failure that it was still working on, and a larger budget may give a shorter list.
 - Of lists that say the same, a survey gives offsets where it can, and otherwise the distance from each field to the next that's tied to it.
