@@ -9,21 +9,21 @@ import ./narrow { without }
 import ./place { Edit, gap_at, place, takes_gap }
 import ./record { Record }
 import ./simplify { as_gaps, push_along }
-import ./trials { Trials }
+import ./trials { OutOfRuns, Trials }
 
 // Returns a fact for each edit.
 internal fn blame<E>(
   edit trials: Trials,
   edits: [Edit],
   test: fn(Layout) -> Bool fails E,
-) -> List<Fact> fails E {
+) -> List<Fact> fails E | OutOfRuns {
   gather_evidence(edit trials, edits, test)
   choose(edit trials, likeliest(trials, edits), test)
 }
 
 // One edit breaks many facts at once. A few more runs clear most of them.
 fn gather_evidence<E>(edit trials: Trials, edits: [Edit], test: fn(Layout) -> Bool fails E)
-    fails E {
+    fails E | OutOfRuns {
   record = trials.record
   if edits.any(change => change is :move(_, _)) {
     _ = trials.passes(as_gaps(record, place(record, edits)), test)
@@ -106,7 +106,7 @@ fn choose<E>(
   edit trials: Trials,
   suspects: [List<Fact>],
   test: fn(Layout) -> Bool fails E,
-) -> List<Fact> fails E {
+) -> List<Fact> fails E | OutOfRuns {
   // The numbers are written out, so that raising the limit means changing this promise too.
   claim trials.runs
     <= old trials.runs + 12 * suspects.size + 2 * trials.record.catalog.members.size.bit_width() + 2
@@ -132,7 +132,7 @@ const max_ties = 12
 // Settles each tie by running a layout that breaks just one of the two facts. In a tie that's left,
 // the simpler fact wins.
 fn break_tie<E>(edit trials: Trials, tied: [Fact], test: fn(Layout) -> Bool fails E) -> Fact
-    fails E {
+    fails E | OutOfRuns {
   claim trials.runs <= old trials.runs + 12
 
   var leader = tied[0], ties = 0

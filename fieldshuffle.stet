@@ -11,6 +11,7 @@ import ./record
 import ./search { find }
 import ./shuffle { default_max_gap, shuffled_edits }
 import ./survey as surveys
+import ./trials { OutOfRuns }
 
 pub type Field = record.Field
 pub type Record = record.Record
@@ -31,6 +32,9 @@ pub type Tries = Int where it >= 1
 // The most assumptions that a survey may list.
 pub type ListLimit = Int where it >= 1
 
+// The most times that a survey may run the test.
+pub type Budget = Int where it >= 1
+
 // Runs `test` on the original layout, and then on a seed's arrangements. The test returns true if
 // it passes. Returns none if it always does, and otherwise narrows down the first failure.
 //
@@ -42,20 +46,22 @@ pub fn explore<E>(
   max_gap: GapLimit = default_max_gap,
   test: fn(Layout) -> Bool fails E,
 ) -> Finding? fails E | TestError {
-  find(record, seed, tries, max_gap, test)
+  find(record, seed, tries, max_gap, test) catch OutOfRuns(_) { panic("a search has no budget") }
 }
 
 // Lists up to `limit` assumptions that `test` relies on, beyond the known ones. It fails for the
-// same reasons as `explore`.
+// same reasons as `explore`. If it needs more runs than `budget`, it stops there, and returns what
+// it has found.
 pub fn survey<E>(
   record: Record,
   seed: Int,
   tries: Tries = 100,
   max_gap: GapLimit = default_max_gap,
   limit: ListLimit = 32,
+  budget: Budget? = none,
   test: fn(Layout) -> Bool fails E,
 ) -> Survey fails E | TestError {
-  surveys.take_survey(record, seed, tries, max_gap, limit, test)
+  surveys.take_survey(record, seed, tries, max_gap, limit, budget, test)
 }
 
 // Returns the layout that the record was described with.

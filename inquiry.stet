@@ -10,21 +10,28 @@ import ./place { Edit, Placement, place }
 import ./record { Record }
 import ./search { TestError, narrow, repeats }
 import ./shuffle { GapLimit, shuffled_edits }
-import ./trials { Trials, gives }
+import ./trials { OutOfRuns, Trials, gives }
 
 internal type Inquiry {
   internal readonly record: read Record,
   internal readonly seed: Int,
   internal readonly tries: Int,
   internal readonly max_gap: GapLimit,
+  internal readonly budget: Int?,
   internal readonly runs: Int = 0,
   verdicts: Map<Placement, Bool> = Map(),
   // The failures that have been narrowed down. None of them needs mending.
   examples: List<List<Edit>> = [],
 }
 
-internal fn Inquiry.new(record: Record, seed: Int, tries: Int, max_gap: GapLimit) -> Inquiry {
-  Inquiry { record, seed, tries, max_gap }
+internal fn Inquiry.new(
+  record: Record,
+  seed: Int,
+  tries: Int,
+  max_gap: GapLimit,
+  budget: Int?,
+) -> Inquiry {
+  Inquiry { record, seed, tries, max_gap, budget }
 }
 
 internal fn assuming(record: Record, facts: [Fact]) -> Record {
@@ -56,11 +63,19 @@ internal spec fn passes_search<E>(
   }
 }
 
+fn Inquiry.runs_left(self) -> Int? { (try @budget) - @runs }
+
 fn Inquiry.absorb(edit self, trials: Trials) fails TestError {
   @runs += trials.runs
   for placement, passed in trials.verdicts {
     if @verdicts.get_or_insert(placement, passed) != passed { fail :unrepeatable }
   }
+}
+
+// Ends a search that has run out of runs. Those that it did get still count, as do their verdicts.
+fn Inquiry.cut_short(edit self, trials: Trials) -> never fails TestError | OutOfRuns {
+  @absorb(trials)
+  fail OutOfRuns {}
 }
 
 // The shortest example so far that none of these facts accounts for.
@@ -77,7 +92,7 @@ internal fn Inquiry.failure_keeping<E>(
   edit self,
   facts: [Fact],
   test: fn(Layout) -> Bool fails E,
-) -> List<Edit>? fails E | TestError {
+) -> List<Edit>? fails E | TestError | OutOfRuns {
   claim if succeeds and result is none {
     assuming(@record, facts) returns _
       and passes_search(test, assuming(@record, facts), @seed, @tries, @max_gap)
@@ -85,8 +100,8 @@ internal fn Inquiry.failure_keeping<E>(
 
   if @example_keeping(facts) is some(example) { return example }
   record = assuming(@record, facts)
-  var trials = Trials(record)
-  if not trials.passes([], test) {
+  var trials = Trials(record, @runs_left())
+  if not (trials.passes([], test) catch OutOfRuns(_) { @cut_short(trials) }) {
     @absorb(trials)  // If the original has passed before, this fails first.
     fail TestError.original_fails
   }
@@ -95,7 +110,7 @@ internal fn Inquiry.failure_keeping<E>(
     invariant trials.agrees_with(test) and passes_search(test, record, @seed, index, @max_gap)
 
     edits = shuffled_edits(record, @seed, index, @max_gap)
-    if not trials.passes(edits, test) {
+    if not (trials.passes(edits, test) catch OutOfRuns(_) { @cut_short(trials) }) {
       @absorb(trials)
       return edits
     }
@@ -111,14 +126,14 @@ internal fn Inquiry.shrink<E>(
   facts: [Fact],
   failure: [Edit],
   test: fn(Layout) -> Bool fails E,
-) -> List<Edit> fails E | TestError {
+) -> List<Edit> fails E | TestError | OutOfRuns {
   claim if succeeds {
     assuming(@record, facts) returns _ and gives(test, assuming(@record, facts), result, false)
   }
 
   record = assuming(@record, facts)
-  var trials = Trials(record)
-  example = @narrow_in(edit trials, failure, test)
+  var trials = Trials(record, @runs_left())
+  example = @narrow_in(edit trials, failure, test) catch OutOfRuns(_) { @cut_short(trials) }
   @absorb(trials)
   example
 }
@@ -129,11 +144,11 @@ internal fn Inquiry.explain<E>(
   facts: [Fact],
   failure: [Edit],
   test: fn(Layout) -> Bool fails E,
-) -> Fact fails E | TestError {
+) -> Fact fails E | TestError | OutOfRuns {
   record = assuming(@record, facts)
-  var trials = Trials(record)
-  example = @narrow_in(edit trials, failure, test)
-  guess = blame(edit trials, example, test)[0]
+  var trials = Trials(record, @runs_left())
+  example = @narrow_in(edit trials, failure, test) catch OutOfRuns(_) { @cut_short(trials) }
+  guess = blame(edit trials, example, test)[0] catch OutOfRuns(_) { @cut_short(trials) }
   @absorb(trials)
   if @clears(guess) { @likeliest(example, facts) else guess } else { guess }
 }
@@ -143,7 +158,7 @@ fn Inquiry.narrow_in<E>(
   edit trials: Trials,
   failure: [Edit],
   test: fn(Layout) -> Bool fails E,
-) -> List<Edit> fails E | TestError {
+) -> List<Edit> fails E | TestError | OutOfRuns {
   from constants
   claim if succeeds { gives(test, trials.record, result, false) }
 
@@ -192,14 +207,15 @@ internal fn Inquiry.can_do_without<E>(
   others: [Fact],
   max_runs: Int,
   test: fn(Layout) -> Bool fails E,
-) -> Bool fails E | TestError {
+) -> Bool fails E | TestError | OutOfRuns {
   if @clears(fact) { return false }
   record = assuming(@record, others)
-  var trials = Trials(record)
+  var trials = Trials(record, @runs_left())
   for index in 0..8 * max_runs {
     edits = shuffled_edits(record, @seed, index, @max_gap)
     if fact.holds(record, arrange(record, edits)) { continue }
-    if trials.passes(edits, test) or trials.runs >= max_runs { break }
+    passed = trials.passes(edits, test) catch OutOfRuns(_) { @cut_short(trials) }
+    if passed or trials.runs >= max_runs { break }
   }
 
   @absorb(trials)

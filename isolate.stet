@@ -7,7 +7,7 @@ import ./layout { Layout }
 import ./mend { arrange }
 import ./place { Edit, gap_at }
 import ./record { Record }
-import ./trials { Trials }
+import ./trials { OutOfRuns, Trials }
 import ./unit { has_known_size }
 
 // If the test relies on just one of the suspects, and that's a distance, returns it. Other tests
@@ -17,7 +17,7 @@ internal fn sole_cause<E>(
   suspects: [Fact],
   guess: Fact,
   test: fn(Layout) -> Bool fails E,
-) -> Fact? fails E {
+) -> Fact? fails E | OutOfRuns {
   if not suspects.any(fact => fact.is_distance()) { return none }
   if suspects.has(guess) and is_enough(edit trials, guess, test) { return guess }
   found = single_out(edit trials, suspects, test)
@@ -28,7 +28,7 @@ internal fn sole_cause<E>(
 // place. Returns the simplest suspect that fits their verdicts. If the test relies on one distance,
 // those are its two ends, and no other distance fits.
 fn single_out<E>(edit trials: Trials, suspects: [Fact], test: fn(Layout) -> Bool fails E) -> Fact
-    fails E {
+    fails E | OutOfRuns {
   claim trials.extends(old trials)
   claim trials.runs <= old trials.runs + 2 * trials.record.catalog.members.size.bit_width()
 
@@ -55,7 +55,7 @@ fn sift<E>(
   start: Int,
   end: Int,
   test: fn(Layout) -> Bool fails E,
-) -> Bool fails E {
+) -> Bool fails E | OutOfRuns {
   record = trials.record
   edits = keeping(record, 0, index => start <= index < end)
   placement = arrange(record, edits)
@@ -68,7 +68,8 @@ fn sift<E>(
 }
 
 // Whether this is a distance, and the test passes when it's the only one that's kept.
-fn is_enough<E>(edit trials: Trials, fact: Fact, test: fn(Layout) -> Bool fails E) -> Bool fails E {
+fn is_enough<E>(edit trials: Trials, fact: Fact, test: fn(Layout) -> Bool fails E) -> Bool
+    fails E | OutOfRuns {
   if not fact.is_distance() { return false }
   record = trials.record
   blocks = fact.blocks()

@@ -4,7 +4,7 @@ import ./layout { Layout }
 import ./mend { are_allowed, mended }
 import ./place { Edit, are_sound, gap_at, place }
 import ./record { Record }
-import ./trials { Trials, gives }
+import ./trials { OutOfRuns, Trials, gives }
 
 internal fn without(edits: [Edit], index: Int) -> List<Edit> {
   claim result == edits.without(index)
@@ -19,7 +19,7 @@ internal fn failing_prefix<E>(
   edits: [Edit],
   kept: [Edit],
   test: fn(Layout) -> Bool fails E,
-) -> Size fails E {
+) -> Size fails E | OutOfRuns {
   proved require trials.verdict(edits + kept) == false
   claim trials.extends(old trials)
   claim if succeeds and (old trials).agrees_with(test) { trials.agrees_with(test) }
@@ -49,7 +49,7 @@ internal fn bisect<E>(
   edit trials: Trials,
   edits: [Edit],
   test: fn(Layout) -> Bool fails E,
-) -> List<Edit> fails E {
+) -> List<Edit> fails E | OutOfRuns {
   proved require trials.verdict(edits) == false
   claim trials.extends(old trials)
   claim if succeeds and (old trials).agrees_with(test) { trials.agrees_with(test) }
@@ -82,7 +82,7 @@ fn merge_culprits<E>(
   needed: [Edit],
   width: Int,
   test: fn(Layout) -> Bool fails E,
-) -> List<Edit> fails E {
+) -> List<Edit> fails E | OutOfRuns {
   proved require trials.verdict(rest + needed) == false
   claim trials.extends(old trials)
   claim if succeeds and (old trials).agrees_with(test) { trials.agrees_with(test) }
@@ -133,7 +133,7 @@ internal fn prune<E>(
   edit trials: Trials,
   take edits: List<Edit>,
   test: fn(Layout) -> Bool fails E,
-) -> List<Edit> fails E {
+) -> List<Edit> fails E | OutOfRuns {
   proved require trials.verdict(edits) == false
   claim trials.extends(old trials)
   claim if succeeds and (old trials).agrees_with(test) { trials.agrees_with(test) }
@@ -169,7 +169,7 @@ internal fn prune_mended<E>(
   edit trials: Trials,
   edits: [Edit],
   test: fn(Layout) -> Bool fails E,
-) -> List<Edit> fails E {
+) -> List<Edit> fails E | OutOfRuns {
   proved require trials.verdict(edits) == false
   claim trials.extends(old trials)
   claim if succeeds and (old trials).agrees_with(test) { trials.agrees_with(test) }

@@ -10,7 +10,7 @@ import ./place { Edit, are_sound }
 import ./record { Record }
 import ./shuffle { GapLimit, shuffled_edits }
 import ./simplify { as_gaps, condense, simplify }
-import ./trials { Trials, gives }
+import ./trials { OutOfRuns, Trials, gives }
 
 pub data Finding {
   // The first arrangement that failed is `shuffled(record, seed, index, max_gap)`.
@@ -62,7 +62,7 @@ internal fn find<E>(
   tries: Int,
   max_gap: GapLimit,
   test: fn(Layout) -> Bool fails E,
-) -> Finding? fails E | TestError {
+) -> Finding? fails E | TestError | OutOfRuns {
   claim if succeeds and result is some(finding) {
     any edits: List<Edit> {
       stand_for(record, finding.changes, edits)
@@ -129,7 +129,7 @@ internal fn narrow<E>(
   edit trials: Trials,
   edits: [Edit],
   test: fn(Layout) -> Bool fails E,
-) -> List<Edit> fails E {
+) -> List<Edit> fails E | OutOfRuns {
   proved require trials.verdict(edits) == false
   claim if succeeds and (old trials).agrees_with(test) { is_minimal(test, trials.record, result) }
   claim if succeeds {
@@ -155,7 +155,7 @@ internal fn narrow<E>(
 
 // Runs the example and each undoing afresh, since a flaky test may have led the narrowing astray.
 internal fn repeats<E>(edit trials: Trials, edits: [Edit], test: fn(Layout) -> Bool fails E) -> Bool
-    fails E {
+    fails E | OutOfRuns {
   claim trials.extends(old trials)
   claim if succeeds { result == is_minimal(test, trials.record, edits) }
 
@@ -177,7 +177,7 @@ fn clear_suspects<E>(
   seed: Int,
   max_gap: GapLimit,
   test: fn(Layout) -> Bool fails E,
-) fails E {
+) fails E | OutOfRuns {
   record = trials.record
   if record.known.is_empty() { return }
   for index in -8..0 {

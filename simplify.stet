@@ -5,7 +5,7 @@ import ./layout { Layout }
 import ./narrow { failing_prefix, stand_ins }
 import ./place { Edit, Placement, are_sound, gap_at, is_sound, place, shift_of, takes_gap }
 import ./record { Record }
-import ./trials { Trials }
+import ./trials { OutOfRuns, Trials }
 
 // Restates a placement in the original order, with a gap wherever it has parted two neighbors. The
 // last gap comes first, since bisecting favors early edits, and a late gap moves fewer fields.
@@ -38,7 +38,7 @@ internal fn condense<E>(
   edit trials: Trials,
   edits: [Edit],
   test: fn(Layout) -> Bool fails E,
-) -> List<Edit> fails E {
+) -> List<Edit> fails E | OutOfRuns {
   proved require trials.verdict(edits) == false
   claim trials.extends(old trials)
   claim if succeeds and (old trials).agrees_with(test) { trials.agrees_with(test) }
@@ -59,7 +59,7 @@ internal fn simplify<E>(
   edit trials: Trials,
   edits: [Edit],
   test: fn(Layout) -> Bool fails E,
-) -> List<Edit> fails E {
+) -> List<Edit> fails E | OutOfRuns {
   proved require trials.verdict(edits) == false
   claim trials.extends(old trials)
   claim if succeeds and (old trials).agrees_with(test) { trials.agrees_with(test) }
@@ -117,7 +117,7 @@ internal fn push_along<E>(
   index: Int,
   forms: [Edit],
   test: fn(Layout) -> Bool fails E,
-) -> List<Edit> fails E {
+) -> List<Edit> fails E | OutOfRuns {
   claim trials.extends(old trials)
   claim if succeeds and (old trials).agrees_with(test) { trials.agrees_with(test) }
   claim if succeeds and (old trials).verdict(edits) == false { trials.verdict(result) == false }

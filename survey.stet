@@ -9,6 +9,7 @@ import ./place { Edit, place }
 import ./record { Record }
 import ./search { TestError }
 import ./shuffle { GapLimit, shuffled_edits }
+import ./trials { OutOfRuns }
 import ./weaken as weakening { tidy, weaken }
 
 pub data Entry {
@@ -26,6 +27,9 @@ pub data Survey {
   // If so, the same search passes once the entries' assumptions are declared too, and each example
   // keeps all of them but its own.
   is_complete: Bool,
+  // If so, the survey needed more runs than its budget, and isn't complete. One that's incomplete
+  // for any other reason wouldn't gain from a larger budget.
+  is_stopped_by_budget: Bool = false,
   // How many different layouts that search has to try, counting the original.
   layouts: Int,
   // How many times the test ran in all.
@@ -46,7 +50,8 @@ Survey is Shown {
       + if @is_complete {
         "Complete after {runs}. With this list declared, a search passes on {layouts}."
       } else {
-        "Incomplete after {runs}. With this list declared, a search has {layouts} to try."
+        cause = if @is_stopped_by_budget { ", because its budget ran out" } else { "" }
+        "Incomplete after {runs}{cause}. With this list declared, a search has {layouts} to try."
       }
   }
 }
@@ -73,6 +78,7 @@ internal fn take_survey<E>(
   tries: Int,
   max_gap: GapLimit,
   limit: Int,
+  budget: Int?,
   test: fn(Layout) -> Bool fails E,
 ) -> Survey fails E | TestError {
   proved require limit >= 1
@@ -87,11 +93,32 @@ internal fn take_survey<E>(
     }
   }
 
-  var inquiry = Inquiry(record, seed, tries, max_gap)
+  var inquiry = Inquiry(record, seed, tries, max_gap, budget), facts = List<Fact>()
+  {
+    if complete_list(edit inquiry, edit facts, limit, test) is some(entries) {
+      return conclude(inquiry, entries, is_complete: true)
+    }
+
+    entries = partial_list(edit inquiry, facts, limit, test)
+    conclude(inquiry, entries, is_complete: false)
+  } catch OutOfRuns(_) {
+    Survey { ..conclude(inquiry, [], is_complete: false), is_stopped_by_budget: true }
+  }
+}
+
+// Works on `facts` until they're all that the test relies on, and returns their entries. Returns
+// none if that takes more than `limit` of them, or they don't settle.
+fn complete_list<E>(
+  edit inquiry: Inquiry,
+  edit facts: List<Fact>,
+  limit: Int,
+  test: fn(Layout) -> Bool fails E,
+) -> List<Entry>? fails E | TestError | OutOfRuns {
+  record = inquiry.record
 
   // The working list may outgrow the limit, since some of its guesses will be dropped. A test that
   // fits no list could have it add and drop them for ages, so the rounds are limited too.
-  var facts = List<Fact>(), checked = Set<List<Fact>>(), rounds = 0, longest = 0
+  var checked = Set<List<Fact>>(), rounds = 0, longest = 0
   while facts.size / 2 - 4 <= limit and rounds <= 4 * longest + 8 {
     (rounds, longest) = (rounds + 1, max(longest, facts.size))
     if inquiry.failure_keeping(facts, test) is some(failure) {
@@ -110,13 +137,12 @@ internal fn take_survey<E>(
       :not_enough => {}
       :justified(entries) => {
         if entries.size > limit { break }
-        return conclude(inquiry, entries, is_complete: true)
+        return entries
       }
     }
   }
 
-  entries = partial_list(edit inquiry, facts, limit, test)
-  conclude(inquiry, entries, is_complete: false)
+  none
 }
 
 fn conclude(inquiry: Inquiry, take entries: List<Entry>, is_complete: Bool) -> Survey {
@@ -136,7 +162,7 @@ fn partial_list<E>(
   likely: [Fact],
   limit: Int,
   test: fn(Layout) -> Bool fails E,
-) -> List<Entry> fails E | TestError {
+) -> List<Entry> fails E | TestError | OutOfRuns {
   proved require limit >= 0
   claim if succeeds { result.size <= limit }
 
@@ -170,7 +196,7 @@ spec fn are_justified<E>(
 
 // Looks for an example for each fact, that breaks it and keeps the others.
 fn justify<E>(edit inquiry: Inquiry, facts: [Fact], test: fn(Layout) -> Bool fails E) -> Outcome
-    fails E | TestError {
+    fails E | TestError | OutOfRuns {
   claim if succeeds and result is :justified(entries) {
     names(inquiry.record, facts) returns _
       and entries.size == facts.size

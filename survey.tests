@@ -93,13 +93,14 @@ test "a list has up to 32 assumptions unless another limit is given" {
   expect found.entries.size == 32 and found.is_complete == (count == 32)
 }
 
+const around_an_order: List<Assumption> = [
+  :distance("f2", "f10", 32),
+  :order("f12", "f15"),
+  :distance("f20", "f28", 32),
+]
+
 test "two distances with an order between them are listed" {
-  planted: List<Assumption> = [
-    :distance("f2", "f10", 32),
-    :order("f12", "f15"),
-    :distance("f20", "f28", 32),
-  ]
-  expect_exact(planted, [], known => words(30, known: known))
+  expect_exact(around_an_order, [], known => words(30, known: known))
 }
 
 test "distances that overlap aren't tied to each other, or to a bystander" {
@@ -252,4 +253,73 @@ test "a test that fails just once isn't blamed on a layout" {
     runs += 1
     runs != turn
   }) fails TestError.unrepeatable
+}
+
+// Takes a survey with a budget, and checks its count of runs against the test's own.
+fn budgeted(
+  record: Record,
+  seed: Int,
+  tries: Int = 100,
+  limit: Int = 32,
+  budget: Int,
+  test: fn(Layout) -> Bool,
+) -> Survey {
+  var runs = 0
+  found = survey(record, seed, tries, limit: limit, budget: budget, test: layout => {
+    runs += 1
+    test(layout)
+  })
+
+  expect found.runs == runs and runs <= budget
+  if found.is_stopped_by_budget { expect runs == budget and not found.is_complete }
+  found
+}
+
+test "a budget that's just enough changes nothing, and one run less stops the survey" {
+  (record, seed) = (words(30), each(0..10))
+  whole = survey(record, seed, test: _ => true)
+  expect whole.is_complete and whole.runs == 101 and not whole.is_stopped_by_budget
+  expect budgeted(record, seed, budget: 101, test: _ => true) == whole
+
+  stopped = budgeted(record, seed, budget: 100, test: _ => true)
+  expect stopped.is_stopped_by_budget and stopped.entries.is_empty()
+  expect "{stopped}"
+    == "Incomplete after 100 runs, because its budget ran out. "
+      + "With this list declared, a search has 101 different layouts to try."
+}
+
+test "a survey that lists three assumptions is the same with a budget of just its runs" {
+  (record, seed) = (words(30), each(0..10))
+  whole = survey(record, seed, test: layout => keeps_all(around_an_order, layout))
+  found =
+    budgeted(record, seed, budget: whole.runs, test: layout => keeps_all(around_an_order, layout))
+  expect found.is_complete and found == whole
+}
+
+test "a survey that outgrows its limit doesn't blame its budget" {
+  (record, seed) = (words(6), each(0..10))
+  found = budgeted(
+    record,
+    seed,
+    limit: 3,
+    budget: 100_000,
+    test: layout => keeps_all(last_of_six(), layout),
+  )
+  expect not found.is_complete and not found.is_stopped_by_budget
+  expect found == survey(record, seed, limit: 3, test: layout => keeps_all(last_of_six(), layout))
+}
+
+test "one run is enough where nothing can move, or to see that the original fails" {
+  (record, seed) = (words(2, [0], [:size(8)]), each(0..10))
+  found = budgeted(record, seed, budget: 1, test: _ => true)
+  expect found.is_complete and found.entries.is_empty() and found.runs == 1
+  expect survey(record, seed, budget: 1, test: _ => false) fails TestError.original_fails
+}
+
+test "a test's own error is passed on, even from the last run of a budget" {
+  record = words(3)
+  expect survey(record, 1, budget: 2, test: layout => {
+    if layout != original(record) { fail DiskFull {} }
+    true
+  }) fails DiskFull {}
 }

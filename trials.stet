@@ -7,12 +7,17 @@ import ./record { Record }
 
 internal type Trials {
   internal readonly record: read Record,
+  // The most times that the test may run, if there's a limit.
+  internal readonly budget: Int?,
   // Whether the test passed, for each placement that `passes` has tried.
   internal readonly verdicts: Map<Placement, Bool> = Map(),
   internal readonly runs: Int = 0,
 }
 
-internal fn Trials.new(record: Record) -> Trials { Trials { record } }
+// One more run was needed than the budget allows.
+internal data OutOfRuns {}
+
+internal fn Trials.new(record: Record, budget: Int? = none) -> Trials { Trials { record, budget } }
 
 // Whether the test passed with these edits, if it has been given their placement.
 internal fn Trials.verdict(self, edits: [Edit]) -> Bool? { @verdicts.get(arrange(@record, edits)) }
@@ -47,17 +52,18 @@ internal spec fn Trials.extends(self, earlier: Trials) -> Bool {
 
 // Runs the test, even if its verdict is known, and doesn't keep the verdict.
 internal fn Trials.run<E>(edit self, edits: [Edit], test: fn(Layout) -> Bool fails E) -> Bool
-    fails E {
-  claim identical(self, Trials { ..old self, runs: old @runs + 1 })
+    fails E | OutOfRuns {
+  claim identical(self, Trials { ..old self, runs: old @runs + Int(old @runs != @budget) })
   claim if succeeds { gives(test, @record, edits, result) }
 
+  if @runs == @budget { fail OutOfRuns {} }
   @runs += 1
   test(Layout(@record, edits))
 }
 
 // Whether the test passes with these edits. It only runs if their placement is new.
 internal fn Trials.passes<E>(edit self, edits: [Edit], test: fn(Layout) -> Bool fails E) -> Bool
-    fails E {
+    fails E | OutOfRuns {
   claim @extends(old self) and @runs <= old @runs + 1
   claim if succeeds { @verdict(edits) == result }
   claim if succeeds and (old self).agrees_with(test) {
@@ -74,7 +80,7 @@ internal fn Trials.passes<E>(edit self, edits: [Edit], test: fn(Layout) -> Bool 
 // Runs the test, and keeps its verdict only if it passes. A pass clears all that the layout breaks,
 // but if that's a lot, a failure could have any cause.
 internal fn Trials.try_clearing<E>(edit self, edits: [Edit], test: fn(Layout) -> Bool fails E)
-    fails E {
+    fails E | OutOfRuns {
   placement = arrange(@record, edits)
   if not @verdicts.has(placement) and @run(edits, test) { @verdicts[placement] = true }
 }

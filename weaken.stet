@@ -6,6 +6,7 @@ import ./inquiry { Inquiry, assuming }
 import ./layout { Layout }
 import ./record { Record }
 import ./search { TestError }
+import ./trials { OutOfRuns }
 import ./unit { Unit, has_known_size, units_of }
 
 // Units that a list's distances tie together, in their original order. Those that its offsets fix
@@ -61,7 +62,7 @@ internal fn weaken<E>(
   edit checked: Set<List<Fact>>,
   facts: [Fact],
   test: fn(Layout) -> Bool fails E,
-) -> List<Fact> fails E | TestError {
+) -> List<Fact> fails E | TestError | OutOfRuns {
   if can_start_over(edit inquiry, edit checked, facts, test) {
     return facts.filter(fact => not fact.is_distance())
   }
@@ -106,7 +107,7 @@ fn can_start_over<E>(
   edit checked: Set<List<Fact>>,
   facts: [Fact],
   test: fn(Layout) -> Bool fails E,
-) -> Bool fails E | TestError {
+) -> Bool fails E | TestError | OutOfRuns {
   tied = facts.filter(fact => fact.is_distance())
   if tied.size < 2 or checked.has(facts) or not has_known_size(assuming(inquiry.record, facts)) {
     return false
