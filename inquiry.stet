@@ -4,8 +4,8 @@
 import ./assumption { Assumption, Fact, each_fact }
 import ./blame { blame }
 import ./layout { Layout }
-import ./mend { arrange }
-import ./narrow as narrowing { prune_mended }
+import ./mend { are_allowed, arrange }
+import ./narrow as narrowing { prune_mended, without }
 import ./place { Edit, Placement, place }
 import ./record { Record }
 import ./search { TestError, narrow, repeats }
@@ -22,6 +22,8 @@ internal type Inquiry {
   verdicts: Map<Placement, Bool> = Map(),
   // The failures that have been narrowed down. None of them needs mending.
   examples: List<List<Edit>> = [],
+  // Each of these is an example with one edit undone, that passed again when it was rechecked.
+  undone: Set<List<Edit>> = Set(),
 }
 
 internal fn Inquiry.new(
@@ -81,6 +83,23 @@ fn Inquiry.cut_short(edit self, trials: Trials) -> never fails TestError | OutOf
 // The shortest example so far that none of these facts accounts for.
 internal fn Inquiry.example_keeping(self, facts: [Fact]) -> List<Edit>? {
   @examples.filter(edits => @all_hold(facts, place(@record, edits))).min_by(edits => edits.size)
+}
+
+// The examples that need no more runs to be listed beside these facts. One that was narrowed with
+// other facts declared may have edits that only kept those.
+internal fn Inquiry.minimal_examples(self, facts: [Fact]) -> List<List<Edit>> {
+  @examples.filter(example => {
+    undoings(@record, example).all(fewer => {
+      @undone.has(fewer) or not @all_hold(facts, place(@record, fewer))
+    })
+  })
+}
+
+// Each way to leave out one of these edits that the record allows.
+fn undoings(record: Record, edits: [Edit]) -> List<List<Edit>> {
+  List
+    .filled_by(edits.size, index => without(edits, index))
+    .filter(fewer => are_allowed(record, fewer))
 }
 
 fn Inquiry.all_hold(self, facts: [Fact], placement: Placement) -> Bool {
@@ -173,6 +192,7 @@ fn Inquiry.narrow_in<E>(
 
   if not repeats(edit trials, example, test) { fail TestError.unrepeatable }
   @examples.push_unique(example)
+  @undone.extend(undoings(trials.record, example))
   example
 }
 

@@ -102,7 +102,8 @@ internal fn take_survey<E>(
     entries = partial_list(edit inquiry, facts, limit, test)
     conclude(inquiry, entries, is_complete: false)
   } catch OutOfRuns(_) {
-    Survey { ..conclude(inquiry, [], is_complete: false), is_stopped_by_budget: true }
+    entries = list_so_far(inquiry, facts, limit)
+    Survey { ..conclude(inquiry, entries, is_complete: false), is_stopped_by_budget: true }
   }
 }
 
@@ -177,6 +178,34 @@ fn partial_list<E>(
     picks.push((fact, example))
   }
 
+  sorted_entries(record, picks)
+}
+
+// Lists up to `limit` of the likely facts, without running the test. As in `partial_list`, each
+// example is minimal given just the facts that were picked before it.
+fn list_so_far(inquiry: Inquiry, likely: [Fact], limit: Int) -> List<Entry> {
+  proved require limit >= 0
+  claim result.size <= limit
+
+  record = inquiry.record
+  var facts = List<Fact>(), picks = List<(Fact, List<Edit>)>()
+  while picks.size < limit {
+    choices = inquiry.minimal_examples(facts).filter_map(example => {
+      placement = place(record, example)
+      broken = likely.filter(fact => not fact.holds(record, placement))
+      (broken.size, try broken.first_where(fact => not facts.has(fact)), copy example)
+    })
+
+    // The fewer facts an example breaks, the surer it is that it fails because of this one.
+    (_, fact, example) = choices.min_by(((count, _, edits)) => (count, edits.size)) else break
+    facts.push(fact)
+    picks.push((fact, example))
+  }
+
+  sorted_entries(record, picks)
+}
+
+fn sorted_entries(record: Record, take picks: List<(Fact, List<Edit>)>) -> List<Entry> {
   picks.sort_by(((fact, _)) => fact.sort_key())
   picks.map(((fact, example)) => to_entry(record, fact.named(record), example))
 }

@@ -323,3 +323,148 @@ test "a test's own error is passed on, even from the last run of a budget" {
     true
   }) fails DiskFull {}
 }
+
+test "a survey that its budget stops lists what it has found" {
+  (record, seed) = (words(30), each(0..10))
+  one: List<Assumption> = [:distance("f2", "f10", 32)]
+  two: List<Assumption> = [:adjacent("f2", "f3"), :adjacent("f20", "f21")]
+  planted = each(one, two)
+  found =
+    budgeted(record, seed, tries: 2_000, budget: 500, test: layout => keeps_all(planted, layout))
+  expect found.is_stopped_by_budget and found.assumptions() == planted
+  expect_sound(
+    found,
+    seed,
+    2_000,
+    known => words(30, known: known),
+    layout => keeps_all(planted, layout),
+  )
+}
+
+// The layouts that a survey runs its test on, in order.
+fn layouts_run(record: Record, seed: Int, budget: Int?, test: fn(Layout) -> Bool) -> List<Layout> {
+  var layouts = List<Layout>()
+  _ = survey(record, seed, tries: 10, budget: budget, test: layout => {
+    layouts.push(layout)
+    test(layout)
+  })
+
+  layouts
+}
+
+test "wherever a budget stops a survey, it has made the same runs, and its list is sound" {
+  planted: List<Assumption> = [
+    :distance("f0", "f3", 12),
+    :order("f1", "f2"),
+    :distance("f2", "f5", 12),
+  ]
+  (record, seed) = (words(7), each(0..3))
+  whole = layouts_run(record, seed, none, layout => keeps_all(planted, layout))
+  for budget in 1..whole.size {
+    expect layouts_run(record, seed, budget, layout => keeps_all(planted, layout))
+      == whole[..budget]
+    found =
+      budgeted(record, seed, tries: 10, budget: budget, test: layout => keeps_all(planted, layout))
+    expect found.is_stopped_by_budget
+    expect_sound(
+      found,
+      seed,
+      10,
+      known => words(7, known: known),
+      layout => keeps_all(planted, layout),
+    )
+  }
+}
+
+test "a budget never gets one fixed distance misnamed, or loses it once it's listed" {
+  (record, seed) = (words(20, pinned: [6]), each(0..10))
+  planted: List<Assumption> = [:distance("f2", "f10", 32)]
+  whole = survey(record, seed, tries: 10, test: layout => keeps_all(planted, layout))
+  var is_listed = false
+  for budget in 1..whole.runs {
+    found =
+      budgeted(record, seed, tries: 10, budget: budget, test: layout => keeps_all(planted, layout))
+    expect found.assumptions() == planted or (found.entries.is_empty() and not is_listed)
+    is_listed = not found.entries.is_empty()
+  }
+
+  expect is_listed
+}
+
+test "a survey that outgrows both its limit and its budget has a full list, and blames its budget" {
+  (record, seed, limit) = (words(6), each(0..10), each(1, 3))
+  whole = survey(record, seed, limit: limit, test: layout => keeps_all(last_of_six(), layout))
+  found = budgeted(
+    record,
+    seed,
+    limit: limit,
+    budget: whole.runs - 1,
+    test: layout => keeps_all(last_of_six(), layout),
+  )
+  expect found.is_stopped_by_budget and found.entries.size == limit
+  expect found.assumptions() == last_of_six().filter(one => found.assumptions().has(one))
+}
+
+test "whatever the test, a budget gives the whole survey if it's enough, and a sound one if not" (
+  sketches: List<Sketch>,
+  picks: List<Pick>,
+  seed: Int,
+  salt: u8,
+  limit: Limit,
+  spare: u16,
+) {
+  sample = Sample(sketches.first_items(12))
+  known = picks.first_items(4).map(pick => sample.assumption(pick))
+  (record, tenths) = (sample.record(known), Int(salt) % 10 + 1)
+  whole = survey(
+    record,
+    seed,
+    tries: 10,
+    limit: limit,
+    test: layout => is_lucky(layout, record, salt, tenths),
+  )
+  for budget in [Int(spare) % whole.runs + 1, max(whole.runs - 1, 1), whole.runs, Int.max_value()] {
+    found =
+      budgeted(record, seed, 10, limit, budget, layout => is_lucky(layout, record, salt, tenths))
+    expect found.is_stopped_by_budget == (budget < whole.runs)
+    if budget >= whole.runs {
+      expect found == whole
+      continue
+    }
+
+    expect found.entries.size <= limit
+    expect_sound(
+      found,
+      seed,
+      10,
+      more => sample.record(known + more),
+      layout => is_lucky(layout, record, salt, tenths),
+    )
+    expect budgeted(
+      record,
+      seed,
+      10,
+      limit,
+      budget,
+      layout => is_lucky(layout, record, salt, tenths),
+    ) == found
+  }
+}
+
+test "one wrong verdict never leads to a false example, wherever a budget stops the survey" {
+  planted: List<Assumption> = [:order("f0", "f2"), :size(16)]
+  honest = survey(words(4), 1, tries: 10, test: layout => keeps_all(planted, layout))
+  turn = each(2..honest.runs)
+  for budget in turn..honest.runs {
+    var runs = 0
+    found = survey(words(4), 1, tries: 10, budget: budget, test: layout => {
+      runs += 1
+      keeps_all(planted, layout) != (runs == turn)
+    }) catch :unrepeatable {
+      continue
+    }
+
+    expect runs <= budget
+    expect found.entries.all(entry => not keeps_all(planted, entry.example))
+  }
+}
