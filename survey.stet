@@ -127,11 +127,9 @@ fn complete_list<E>(
       continue
     }
 
-    weaker = weaken(edit inquiry, edit checked, facts, test)
-    if weaker != facts {
-      facts = weaker
-      continue
-    }
+    before = copy facts
+    weaken(edit inquiry, edit checked, edit facts, test)
+    if facts != before { continue }
 
     match justify(edit inquiry, facts, test) {
       :needless(index) => _ = facts.remove(index)

@@ -468,3 +468,19 @@ test "one wrong verdict never leads to a false example, wherever a budget stops 
     expect found.entries.all(entry => not keeps_all(planted, entry.example))
   }
 }
+
+test "a guess that the test has passed without is dropped at once, in case the budget runs out" {
+  planted: List<Assumption> = [
+    :distance("f2", "f14", 48),
+    :distance("f8", "f20", 48),
+    :offset("f11", 44),
+  ]
+  (record, seed) = (words(24), each(0..3))
+  runs = layouts_run(record, seed, none, layout => keeps_all(planted, layout))
+  for budget in 1..runs.size {
+    found =
+      budgeted(record, seed, tries: 10, budget: budget, test: layout => keeps_all(planted, layout))
+    passed = runs[..budget].filter(layout => keeps_all(planted, layout))
+    expect passed.all(layout => keeps_all(found.assumptions(), layout))
+  }
+}

@@ -54,25 +54,27 @@ internal fn tidy(record: Record, facts: [Fact]) -> List<Fact> {
 // quarter each.
 const runs_per_fact = 16
 
-// Given tidy facts that are enough for the test, leaves out whatever it can pass without. What's
-// left may not be enough, since a needless distance may have kept an order that's needed.
+// Given tidy facts that are enough for the test, drops whatever it can pass without. Each goes at
+// once, since the budget may run out. What's left may not be enough, since a needless distance may
+// have kept an order that's needed.
 // `checked` has the orders, the clusters' links and the whole lists that have had their turn.
 internal fn weaken<E>(
   edit inquiry: Inquiry,
   edit checked: Set<List<Fact>>,
-  facts: [Fact],
+  edit facts: List<Fact>,
   test: fn(Layout) -> Bool fails E,
-) -> List<Fact> fails E | TestError | OutOfRuns {
+) fails E | TestError | OutOfRuns {
   if can_start_over(edit inquiry, edit checked, facts, test) {
-    return facts.filter(fact => not fact.is_distance())
+    facts.retain(fact => not fact.is_distance())
+    return
   }
 
-  var kept = copy facts, pending = clusters(inquiry.record, facts)
+  var pending = clusters(inquiry.record, facts)
   while pending.pop() is some(cluster) {
     tied = links(cluster)
     if checked.has(tied) { continue }
     checked.add(tied)
-    others = kept.filter(fact => not tied.has(fact))
+    others = facts.filter(fact => not tied.has(fact))
     choices = parts(cluster)
     for part in choices {
       rest = cluster.filter(unit => not part.has(unit))
@@ -83,21 +85,21 @@ internal fn weaken<E>(
         runs_per_fact / min(choices.size, 4),
         test,
       ) {
-        kept = weaker
+        facts = weaker
         pending.extend([part, rest].filter(half => half.size > 1))
         break
       }
     }
   }
 
-  for fact in copy kept {
+  for fact in copy facts {
     if fact is not :order(_, _) or checked.has([fact]) { continue }
     checked.add([fact])
-    others = kept.filter(other => other != fact)
-    if inquiry.can_do_without(fact, others, runs_per_fact, test) { kept = others }
+    others = facts.filter(other => other != fact)
+    if inquiry.can_do_without(fact, others, runs_per_fact, test) { facts = others }
   }
 
-  tidy(inquiry.record, kept)
+  facts = tidy(inquiry.record, facts)
 }
 
 // Within a known size, a few wrong links can together leave a field nowhere else to go, and so
