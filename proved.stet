@@ -3,10 +3,11 @@
 part proofs/lemmas
 
 import ./fieldshuffle {
-  Assumption, Change, Field, Finding, GapLimit, Layout, ListLimit, Record, Survey, TestError, Tries,
-  explore, original, rearranged, shuffled, survey,
+  Assumption, Budget, Change, Field, Finding, GapLimit, Layout, ListLimit, Record, Survey,
+  TestError, Tries, explore, original, rearranged, shuffled, survey,
 }
 import ./change { are_within_limit, stand_for, to_edits }
+import ./inquiry { passes_search }
 import ./mend { are_allowed }
 import ./place { Edit, Placement, is_original }
 
@@ -202,6 +203,7 @@ pub fn survey_any_test(
   tries: Tries,
   max_gap: GapLimit,
   limit: ListLimit,
+  budget: Budget?,
   failing: Set<Placement>,
 ) -> Survey {
   claim if succeeds { result.entries.size <= limit }
@@ -215,7 +217,8 @@ pub fn survey_any_test(
     }
   }
 
-  found = survey(record, seed, tries, max_gap, limit, layout => not failing.has(layout.placement))
+  found =
+    survey(record, seed, tries, max_gap, limit, budget, layout => not failing.has(layout.placement))
   prove every entry in found.entries {
     every other in found.entries {
       if other.assumption.is_about(entry.example.catalog) {
@@ -237,6 +240,7 @@ pub fn explore_after_survey(
   tries: Tries,
   max_gap: GapLimit,
   limit: ListLimit,
+  budget: Budget?,
   failing: Set<Placement>,
 ) -> Finding? {
   claim succeeds and result is none
@@ -247,6 +251,7 @@ pub fn explore_after_survey(
     tries,
     max_gap,
     limit,
+    budget,
     layout => not failing.has(layout.placement),
   ) catch _ {
     return none
@@ -254,6 +259,7 @@ pub fn explore_after_survey(
 
   if not found.is_complete { return none }
   declared = record.declaring(found.assumptions())
+  prove passes_search(layout => not failing.has(layout.placement), declared, seed, tries, max_gap)
   prove original(declared) returns _ and not failing.has(original(declared).placement)
   prove every index in 0..tries {
     shuffled(declared, seed, index, max_gap) returns _
@@ -285,6 +291,7 @@ pub fn survey_described(
   tries: Tries,
   max_gap: GapLimit,
   limit: ListLimit,
+  budget: Budget?,
   failing: Set<Placement>,
 ) -> Survey {
   claim before any_test(layout, _) {
@@ -294,7 +301,7 @@ pub fn survey_described(
   }
 
   record = description.record()
-  survey(record, seed, tries, max_gap, limit, layout => {
+  survey(record, seed, tries, max_gap, limit, budget, layout => {
     proof may_be_handed(description, record, layout)
     any_test(layout, failing)
   })

@@ -48,6 +48,8 @@ internal fn condense<E>(
   prefix = edits[..failing_prefix(edit trials, edits, [], test)]
   width = place(trials.record, prefix).size
   for single in stand_ins(trials.record, prefix.last_items(1), width) {
+    invariant trials.extends(old trials) and trials.verdict(edits) == false
+
     if not trials.passes([single], test) { return [single] }
   }
 
@@ -69,6 +71,8 @@ internal fn simplify<E>(
   record = trials.record
   var simpler = copy edits
   for index in 0..simpler.size {
+    invariant trials.verdict(simpler) == false
+
     simpler = push_along(edit trials, simpler, index, milder(record, simpler[index]), test)
     simpler = push_along(edit trials, simpler, index, narrower(record, simpler[index]), test)
   }
@@ -127,6 +131,9 @@ internal fn push_along<E>(
 
   var best = copy edits, failing = -1, passing = forms.size, step = 1
   while passing - failing > 1 {
+    invariant trials.extends(old trials)
+    invariant if (old trials).verdict(edits) == false { trials.verdict(best) == false }
+
     next = failing + min(step, (passing - failing) / 2)
     var attempt = copy edits
     attempt[index] = forms[next]

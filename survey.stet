@@ -115,6 +115,21 @@ fn complete_list<E>(
   limit: Int,
   test: fn(Layout) -> Bool fails E,
 ) -> List<Entry>? fails E | TestError | OutOfRuns {
+  claim if succeeds and result is some(entries) {
+    entries.size <= limit
+      and names(inquiry.record, facts) returns _
+      and entries.size == facts.size
+      and are_justified(test, names(inquiry.record, facts), entries)
+      and assuming(inquiry.record, facts) returns _
+      and passes_search(
+        test,
+        assuming(inquiry.record, facts),
+        inquiry.seed,
+        inquiry.tries,
+        inquiry.max_gap,
+      )
+  }
+
   record = inquiry.record
 
   // The working list may outgrow the limit, since some of its guesses will be dropped. A test that
