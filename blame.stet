@@ -17,6 +17,8 @@ internal fn blame<E>(
   edits: [Edit],
   test: fn(Layout) -> Bool fails E,
 ) -> List<Fact> fails E | OutOfRuns {
+  claim trials.has_counted(old trials) except [test]
+
   gather_evidence(edit trials, edits, test)
   choose(edit trials, likeliest(trials, edits), test)
 }
@@ -24,6 +26,8 @@ internal fn blame<E>(
 // One edit breaks many facts at once. A few more runs clear most of them.
 fn gather_evidence<E>(edit trials: Trials, edits: [Edit], test: fn(Layout) -> Bool fails E)
     fails E | OutOfRuns {
+  claim trials.has_counted(old trials) except [test]
+
   record = trials.record
   if edits.any(change => change is :move(_, _)) {
     _ = trials.passes(as_gaps(record, place(record, edits)), test)
@@ -107,6 +111,8 @@ fn choose<E>(
   suspects: [List<Fact>],
   test: fn(Layout) -> Bool fails E,
 ) -> List<Fact> fails E | OutOfRuns {
+  claim trials.has_counted(old trials) except [test]
+
   // The numbers are written out, so that raising the limit means changing this promise too.
   claim trials.runs
     <= old trials.runs + 12 * suspects.size + 2 * trials.record.catalog.members.size.bit_width() + 2
@@ -133,6 +139,7 @@ const max_ties = 12
 // the simpler fact wins.
 fn break_tie<E>(edit trials: Trials, tied: [Fact], test: fn(Layout) -> Bool fails E) -> Fact
     fails E | OutOfRuns {
+  claim trials.has_counted(old trials) except [test]
   claim trials.runs <= old trials.runs + 12
 
   var leader = tied[0], ties = 0

@@ -10,7 +10,7 @@ import ./place { Edit, Placement, place }
 import ./record { Record }
 import ./search { TestError, narrow, repeats }
 import ./shuffle { GapLimit, shuffled_edits }
-import ./trials { OutOfRuns, Trials, gives }
+import ./trials { OutOfRuns, Trials, gives, run_test }
 
 internal type Inquiry {
   internal readonly record: read Record,
@@ -65,9 +65,17 @@ internal spec fn passes_search<E>(
   }
 }
 
+// Each call of the test since then has been counted, and none has taken it over its budget.
+internal spec fn Inquiry.has_counted(self, earlier: Inquiry) -> Bool {
+  run_test.calls.size == @runs - earlier.runs
+    and if @budget is some(most) and earlier.runs <= most { @runs <= most }
+}
+
 fn Inquiry.runs_left(self) -> Int? { (try @budget) - @runs }
 
 fn Inquiry.absorb(edit self, trials: Trials) fails TestError {
+  claim @runs == old @runs + trials.runs
+
   @runs += trials.runs
   for placement, passed in trials.verdicts {
     if @verdicts.get_or_insert(placement, passed) != passed { fail :unrepeatable }
@@ -76,6 +84,8 @@ fn Inquiry.absorb(edit self, trials: Trials) fails TestError {
 
 // Ends a search that has run out of runs. Those that it did get still count, as do their verdicts.
 fn Inquiry.cut_short(edit self, trials: Trials) -> never fails TestError | OutOfRuns {
+  claim @runs == old @runs + trials.runs
+
   @absorb(trials)
   fail OutOfRuns {}
 }
@@ -112,6 +122,7 @@ internal fn Inquiry.failure_keeping<E>(
   facts: [Fact],
   test: fn(Layout) -> Bool fails E,
 ) -> List<Edit>? fails E | TestError | OutOfRuns {
+  claim if succeeds or fails OutOfRuns(_) { @has_counted(old self) } except [test]
   claim if succeeds and result is none {
     assuming(@record, facts) returns _
       and passes_search(test, assuming(@record, facts), @seed, @tries, @max_gap)
@@ -127,6 +138,7 @@ internal fn Inquiry.failure_keeping<E>(
 
   for index in 0..@tries {
     invariant trials.agrees_with(test) and passes_search(test, record, @seed, index, @max_gap)
+    invariant run_test.calls.size == trials.runs and @runs == old @runs
 
     edits = shuffled_edits(record, @seed, index, @max_gap)
     if not (trials.passes(edits, test) catch OutOfRuns(_) { @cut_short(trials) }) {
@@ -146,6 +158,7 @@ internal fn Inquiry.shrink<E>(
   failure: [Edit],
   test: fn(Layout) -> Bool fails E,
 ) -> List<Edit> fails E | TestError | OutOfRuns {
+  claim if succeeds or fails OutOfRuns(_) { @has_counted(old self) } except [test]
   claim if succeeds {
     assuming(@record, facts) returns _ and gives(test, assuming(@record, facts), result, false)
   }
@@ -164,6 +177,8 @@ internal fn Inquiry.explain<E>(
   failure: [Edit],
   test: fn(Layout) -> Bool fails E,
 ) -> Fact fails E | TestError | OutOfRuns {
+  claim if succeeds or fails OutOfRuns(_) { @has_counted(old self) } except [test]
+
   record = assuming(@record, facts)
   var trials = Trials(record, @runs_left())
   example = @narrow_in(edit trials, failure, test) catch OutOfRuns(_) { @cut_short(trials) }
@@ -179,6 +194,8 @@ fn Inquiry.narrow_in<E>(
   test: fn(Layout) -> Bool fails E,
 ) -> List<Edit> fails E | TestError | OutOfRuns {
   from constants
+  claim trials.has_counted(old trials) except [test]
+  claim @runs == old @runs
   claim if succeeds { gives(test, trials.record, result, false) }
 
   if trials.passes(failure, test) { fail TestError.unrepeatable }
@@ -228,10 +245,14 @@ internal fn Inquiry.can_do_without<E>(
   max_runs: Int,
   test: fn(Layout) -> Bool fails E,
 ) -> Bool fails E | TestError | OutOfRuns {
+  claim if succeeds or fails OutOfRuns(_) { @has_counted(old self) } except [test]
+
   if @clears(fact) { return false }
   record = assuming(@record, others)
   var trials = Trials(record, @runs_left())
   for index in 0..8 * max_runs {
+    invariant run_test.calls.size == trials.runs and @runs == old @runs
+
     edits = shuffled_edits(record, @seed, index, @max_gap)
     if fact.holds(record, arrange(record, edits)) { continue }
     passed = trials.passes(edits, test) catch OutOfRuns(_) { @cut_short(trials) }

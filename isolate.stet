@@ -18,6 +18,8 @@ internal fn sole_cause<E>(
   guess: Fact,
   test: fn(Layout) -> Bool fails E,
 ) -> Fact? fails E | OutOfRuns {
+  claim trials.has_counted(old trials) except [test]
+
   if not suspects.any(fact => fact.is_distance()) { return none }
   if suspects.has(guess) and is_enough(edit trials, guess, test) { return guess }
   found = single_out(edit trials, suspects, test)
@@ -29,6 +31,7 @@ internal fn sole_cause<E>(
 // those are its two ends, and no other distance fits.
 fn single_out<E>(edit trials: Trials, suspects: [Fact], test: fn(Layout) -> Bool fails E) -> Fact
     fails E | OutOfRuns {
+  claim trials.has_counted(old trials) except [test]
   claim trials.extends(old trials)
   claim trials.runs <= old trials.runs + 2 * trials.record.catalog.members.size.bit_width()
 
@@ -56,6 +59,8 @@ fn sift<E>(
   end: Int,
   test: fn(Layout) -> Bool fails E,
 ) -> Bool fails E | OutOfRuns {
+  claim trials.has_counted(old trials) except [test]
+
   record = trials.record
   edits = keeping(record, 0, index => start <= index < end)
   placement = arrange(record, edits)
@@ -70,6 +75,8 @@ fn sift<E>(
 // Whether this is a distance, and the test passes when it's the only one that's kept.
 fn is_enough<E>(edit trials: Trials, fact: Fact, test: fn(Layout) -> Bool fails E) -> Bool
     fails E | OutOfRuns {
+  claim trials.has_counted(old trials) except [test]
+
   if not fact.is_distance() { return false }
   record = trials.record
   blocks = fact.blocks()

@@ -21,6 +21,7 @@ internal fn failing_prefix<E>(
   test: fn(Layout) -> Bool fails E,
 ) -> Size fails E | OutOfRuns {
   proved require trials.verdict(edits + kept) == false
+  claim trials.has_counted(old trials) except [test]
   claim trials.extends(old trials)
   claim if succeeds and (old trials).agrees_with(test) { trials.agrees_with(test) }
   claim if succeeds {
@@ -51,6 +52,7 @@ internal fn bisect<E>(
   test: fn(Layout) -> Bool fails E,
 ) -> List<Edit> fails E | OutOfRuns {
   proved require trials.verdict(edits) == false
+  claim trials.has_counted(old trials) except [test]
   claim trials.extends(old trials)
   claim if succeeds and (old trials).agrees_with(test) { trials.agrees_with(test) }
   claim if succeeds { trials.verdict(result) == false }
@@ -84,6 +86,7 @@ fn merge_culprits<E>(
   test: fn(Layout) -> Bool fails E,
 ) -> List<Edit> fails E | OutOfRuns {
   proved require trials.verdict(rest + needed) == false
+  claim trials.has_counted(old trials) except [test]
   claim trials.extends(old trials)
   claim if succeeds and (old trials).agrees_with(test) { trials.agrees_with(test) }
   claim if succeeds { trials.verdict(rest + result) == false }
@@ -135,6 +138,7 @@ internal fn prune<E>(
   test: fn(Layout) -> Bool fails E,
 ) -> List<Edit> fails E | OutOfRuns {
   proved require trials.verdict(edits) == false
+  claim trials.has_counted(old trials) except [test]
   claim trials.extends(old trials)
   claim if succeeds and (old trials).agrees_with(test) { trials.agrees_with(test) }
   claim if succeeds { trials.verdict(result) == false }
@@ -171,6 +175,7 @@ internal fn prune_mended<E>(
   test: fn(Layout) -> Bool fails E,
 ) -> List<Edit> fails E | OutOfRuns {
   proved require trials.verdict(edits) == false
+  claim trials.has_counted(old trials) except [test]
   claim trials.extends(old trials)
   claim if succeeds and (old trials).agrees_with(test) { trials.agrees_with(test) }
   claim if succeeds {

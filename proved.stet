@@ -10,6 +10,7 @@ import ./change { are_within_limit, stand_for, to_edits }
 import ./inquiry { passes_search }
 import ./mend { are_allowed }
 import ./place { Edit, Placement, is_original }
+import ./trials { run_test }
 
 // What a user gives to `Record`.
 pub data Description {
@@ -208,7 +209,11 @@ pub fn survey_any_test(
 ) -> Survey {
   claim if succeeds { result.entries.size <= limit }
 
-  // Rule 11 of NOTES.md.
+  // Rule 13 of NOTES.md.
+  claim if succeeds { result.runs == run_test.calls.size }
+  claim if succeeds and budget is some(most) { run_test.calls.size <= most }
+
+  // Rule 11.
   claim if succeeds and result.is_complete {
     every i, entry in result.entries {
       failing.has(entry.example.placement) and every j, other in result.entries {

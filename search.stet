@@ -131,6 +131,7 @@ internal fn narrow<E>(
   test: fn(Layout) -> Bool fails E,
 ) -> List<Edit> fails E | OutOfRuns {
   proved require trials.verdict(edits) == false
+  claim trials.has_counted(old trials) except [test]
   claim if succeeds and (old trials).agrees_with(test) { is_minimal(test, trials.record, result) }
   claim if succeeds {
     trials.verdict(result) == false and are_allowed(trials.record, result)
@@ -156,6 +157,7 @@ internal fn narrow<E>(
 // Runs the example and each undoing afresh, since a flaky test may have led the narrowing astray.
 internal fn repeats<E>(edit trials: Trials, edits: [Edit], test: fn(Layout) -> Bool fails E) -> Bool
     fails E | OutOfRuns {
+  claim trials.has_counted(old trials) except [test]
   claim trials.extends(old trials)
   claim if succeeds { result == is_minimal(test, trials.record, edits) }
 
@@ -178,6 +180,8 @@ fn clear_suspects<E>(
   max_gap: GapLimit,
   test: fn(Layout) -> Bool fails E,
 ) fails E | OutOfRuns {
+  claim trials.has_counted(old trials) except [test]
+
   record = trials.record
   if record.known.is_empty() { return }
   for index in -8..0 {

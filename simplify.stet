@@ -40,6 +40,7 @@ internal fn condense<E>(
   test: fn(Layout) -> Bool fails E,
 ) -> List<Edit> fails E | OutOfRuns {
   proved require trials.verdict(edits) == false
+  claim trials.has_counted(old trials) except [test]
   claim trials.extends(old trials)
   claim if succeeds and (old trials).agrees_with(test) { trials.agrees_with(test) }
   claim if succeeds { trials.verdict(result) == false }
@@ -63,6 +64,7 @@ internal fn simplify<E>(
   test: fn(Layout) -> Bool fails E,
 ) -> List<Edit> fails E | OutOfRuns {
   proved require trials.verdict(edits) == false
+  claim trials.has_counted(old trials) except [test]
   claim trials.extends(old trials)
   claim if succeeds and (old trials).agrees_with(test) { trials.agrees_with(test) }
   claim if succeeds { trials.verdict(result) == false }
@@ -122,6 +124,7 @@ internal fn push_along<E>(
   forms: [Edit],
   test: fn(Layout) -> Bool fails E,
 ) -> List<Edit> fails E | OutOfRuns {
+  claim trials.has_counted(old trials) except [test]
   claim trials.extends(old trials)
   claim if succeeds and (old trials).agrees_with(test) { trials.agrees_with(test) }
   claim if succeeds and (old trials).verdict(edits) == false { trials.verdict(result) == false }

@@ -9,7 +9,7 @@ import ./place { Edit, place }
 import ./record { Record }
 import ./search { TestError }
 import ./shuffle { GapLimit, shuffled_edits }
-import ./trials { OutOfRuns }
+import ./trials { OutOfRuns, run_test }
 import ./weaken as weakening { tidy, weaken }
 
 pub data Entry {
@@ -82,6 +82,8 @@ internal fn take_survey<E>(
   test: fn(Layout) -> Bool fails E,
 ) -> Survey fails E | TestError {
   proved require limit >= 1
+  claim if succeeds { result.runs == run_test.calls.size } except [test]
+  claim if succeeds and budget is some(most) and most >= 0 { result.runs <= most }
   claim if succeeds { result.entries.size <= limit }
   claim if succeeds and result.is_complete {
     passes_search(test, record.declaring(result.assumptions()), seed, tries, max_gap)
@@ -115,6 +117,7 @@ fn complete_list<E>(
   limit: Int,
   test: fn(Layout) -> Bool fails E,
 ) -> List<Entry>? fails E | TestError | OutOfRuns {
+  claim if succeeds or fails OutOfRuns(_) { inquiry.has_counted(old inquiry) } except [test]
   claim if succeeds and result is some(entries) {
     entries.size <= limit
       and names(inquiry.record, facts) returns _
@@ -178,6 +181,7 @@ fn partial_list<E>(
   test: fn(Layout) -> Bool fails E,
 ) -> List<Entry> fails E | TestError | OutOfRuns {
   proved require limit >= 0
+  claim if succeeds or fails OutOfRuns(_) { inquiry.has_counted(old inquiry) } except [test]
   claim if succeeds { result.size <= limit }
 
   record = inquiry.record
@@ -239,6 +243,7 @@ spec fn are_justified<E>(
 // Looks for an example for each fact, that breaks it and keeps the others.
 fn justify<E>(edit inquiry: Inquiry, facts: [Fact], test: fn(Layout) -> Bool fails E) -> Outcome
     fails E | TestError | OutOfRuns {
+  claim if succeeds or fails OutOfRuns(_) { inquiry.has_counted(old inquiry) } except [test]
   claim if succeeds and result is :justified(entries) {
     names(inquiry.record, facts) returns _
       and entries.size == facts.size

@@ -484,3 +484,9 @@ test "a guess that the test has passed without is dropped at once, in case the b
     expect passed.all(layout => keeps_all(found.assumptions(), layout))
   }
 }
+
+test "a test may run a search of its own, and those runs don't come out of the budget" {
+  record = words(3)
+  found = budgeted(record, 1, budget: 5, test: _ => explore(record, 1, test: _ => true) is none)
+  expect found.is_stopped_by_budget
+}

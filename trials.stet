@@ -12,7 +12,7 @@ internal type Trials {
   // Whether the test passed, for each placement that `passes` has tried.
   internal readonly verdicts: Map<Placement, Bool> = Map(),
   internal readonly runs: Int = 0,
-}
+} where budget is not some(most) or runs <= most
 
 // One more run was needed than the budget allows.
 internal data OutOfRuns {}
@@ -50,20 +50,33 @@ internal spec fn Trials.extends(self, earlier: Trials) -> Bool {
     and every placement, passed in earlier.verdicts { @verdicts.get(placement) == passed }
 }
 
+// Each call of the test since then has been counted.
+internal spec fn Trials.has_counted(self, earlier: Trials) -> Bool {
+  run_test.calls.size == @runs - earlier.runs
+}
+
 // Runs the test, even if its verdict is known, and doesn't keep the verdict.
 internal fn Trials.run<E>(edit self, edits: [Edit], test: fn(Layout) -> Bool fails E) -> Bool
     fails E | OutOfRuns {
+  claim @has_counted(old self) except [test]
   claim identical(self, Trials { ..old self, runs: old @runs + Int(old @runs != @budget) })
   claim if succeeds { gives(test, @record, edits, result) }
 
   if @runs == @budget { fail OutOfRuns {} }
   @runs += 1
-  test(Layout(@record, edits))
+  run_test(Layout(@record, edits), test)
+}
+
+// This is the only call of the user's test, and has a name so that claims can count it. They say
+// `except [test]`, or a test couldn't run a search of its own.
+internal fn run_test<E>(layout: Layout, test: fn(Layout) -> Bool fails E) -> Bool fails E {
+  test(layout)
 }
 
 // Whether the test passes with these edits. It only runs if their placement is new.
 internal fn Trials.passes<E>(edit self, edits: [Edit], test: fn(Layout) -> Bool fails E) -> Bool
     fails E | OutOfRuns {
+  claim @has_counted(old self) except [test]
   claim @extends(old self) and @runs <= old @runs + 1
   claim if succeeds { @verdict(edits) == result }
   claim if succeeds and (old self).agrees_with(test) {
@@ -81,6 +94,8 @@ internal fn Trials.passes<E>(edit self, edits: [Edit], test: fn(Layout) -> Bool 
 // but if that's a lot, a failure could have any cause.
 internal fn Trials.try_clearing<E>(edit self, edits: [Edit], test: fn(Layout) -> Bool fails E)
     fails E | OutOfRuns {
+  claim @has_counted(old self) except [test]
+
   placement = arrange(@record, edits)
   if not @verdicts.has(placement) and @run(edits, test) { @verdicts[placement] = true }
 }

@@ -64,6 +64,8 @@ internal fn weaken<E>(
   edit facts: List<Fact>,
   test: fn(Layout) -> Bool fails E,
 ) fails E | TestError | OutOfRuns {
+  claim if succeeds or fails OutOfRuns(_) { inquiry.has_counted(old inquiry) } except [test]
+
   if can_start_over(edit inquiry, edit checked, facts, test) {
     facts.retain(fact => not fact.is_distance())
     return
@@ -110,6 +112,8 @@ fn can_start_over<E>(
   facts: [Fact],
   test: fn(Layout) -> Bool fails E,
 ) -> Bool fails E | TestError | OutOfRuns {
+  claim if succeeds or fails OutOfRuns(_) { inquiry.has_counted(old inquiry) } except [test]
+
   tied = facts.filter(fact => fact.is_distance())
   if tied.size < 2 or checked.has(facts) or not has_known_size(assuming(inquiry.record, facts)) {
     return false
