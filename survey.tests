@@ -461,6 +461,7 @@ test "one wrong verdict never leads to a false example, wherever a budget stops 
       runs += 1
       keeps_all(planted, layout) != (runs == turn)
     }) catch :unrepeatable {
+      expect runs <= budget
       continue
     }
 

@@ -1,7 +1,12 @@
 // Surveys 10,000 fields with assumptions declared, which is too many for a test that isn't
 // optimized.
 
-import ../fieldshuffle { Assumption, Field, Record, survey }
+import ../fieldshuffle { Assumption, Field, Layout, Record, survey }
+
+fn works(layout: Layout) -> Bool {
+  layout.offset("f2501") < layout.offset("f7501")
+    and layout.offset("f8001") + 4 == layout.offset("f8002")
+}
 
 fn main() -> u8 {
   fields = List.filled_by(10_000, i => Field { name: "f{i}", size: 4, alignment: 4 })
@@ -10,11 +15,20 @@ fn main() -> u8 {
   var strays = 0
   found = survey(record, seed: 1, test: layout => {
     strays += Int(layout.size() != 40_000 or layout.offset("f101") + 800 != layout.offset("f301"))
-    layout.offset("f2501") < layout.offset("f7501")
-      and layout.offset("f8001") + 4 == layout.offset("f8002")
+    works(layout)
   })
 
   Console.print("{found}")
   planted: List<Assumption> = [:order("f2501", "f7501"), :adjacent("f8001", "f8002")]
-  if strays == 0 and found.is_complete and found.assumptions() == planted { 0 } else { 1 }
+  if strays > 0 or not found.is_complete or found.assumptions() != planted { return 1 }
+
+  var runs = 0
+  stopped = survey(record, seed: 1, budget: found.runs - 1, test: layout => {
+    runs += 1
+    works(layout)
+  })
+
+  Console.print("{stopped}")
+  is_right = stopped.is_stopped_by_budget and stopped.assumptions() == planted
+  if is_right and runs == found.runs - 1 { 0 } else { 1 }
 }
