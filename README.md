@@ -62,6 +62,16 @@ declared = Record(fields, pinned: ["magic"], known: found.assumptions())
 Complete after 104 runs. With this list declared, a search passes on 6 different layouts.
 ```
 
+**If each run is costly,** give the survey a budget, as in `survey(record, seed: 1, budget: 60, test: works)`. That's the most times that it may run your test, counting runs on the original and those that repeat a layout. A budget that's enough changes nothing. Otherwise the survey stops when it's spent, and returns what it has found by then, marked incomplete:
+
+```text
+- address comes before port, which is broken by: port moves before address
+- the record's size is 20 bytes, which is broken by: a gap of 4 bytes at the end
+Incomplete after 60 runs, because its budget ran out. With this list declared, a search has 21 different layouts to try.
+```
+
+Its examples are as certain as ever. Its list may be empty, and may have guesses that more runs would have dropped. It leaves out an assumption whose example isn't narrowed down yet, or has to be narrowed again, so a larger budget sometimes gives a shorter list.
+
 **If your code may panic** on a strange layout, as by running off the end of the bytes, have that count as a failure. Otherwise it ends the program. With `import tasks`, pass this as the test:
 
 ```stet
@@ -72,7 +82,7 @@ layout => tasks.isolated(() => reset_works(layout)) catch tasks.StopReport(_) { 
 |-|-|
 | `Record(fields, pinned, groups, size, known)` | Describes a record. All but `fields` are optional. List the fields in memory order. One without an `offset` goes where a C compiler would put it. `known` lists assumptions that are true of the original, such as `[:order("port", "sent"), :size(20)]`. |
 | `explore(record, seed, tries, max_gap, test)` | Runs the test on the original and on `tries` arrangements (100), with gaps of up to `max_gap` bytes (16) before alignment. Returns a `Finding`, or none if they all pass. It fails if the original doesn't pass, or if the test is caught giving two verdicts on one layout. |
-| `survey(record, seed, tries, max_gap, limit, test)` | Returns a `Survey` of up to `limit` (32) assumptions that the test relies on, beyond the known ones. It fails for the same reasons as `explore`. |
+| `survey(record, seed, tries, max_gap, limit, budget, test)` | Returns a `Survey` of up to `limit` (32) assumptions that the test relies on, beyond the known ones. It runs the test at most `budget` times, which is at least 1, or none by default. It fails for the same reasons as `explore`. |
 | `original(record)` | Returns the layout that you described. |
 | `shuffled(record, seed, index, max_gap)` | Returns one of a seed's arrangements. |
 | `rearranged(record, changes)` | Returns the layout for changes such as `[:gap_before("received", 4)]`, so that you can keep an example as a regression test. It fails with `:too_large` if the gaps add up to more than 2^55 bytes, once each is rounded up for alignment, and with `:breaks(assumption)` if the layout that they lead to together breaks a known one. |
@@ -81,9 +91,9 @@ layout => tasks.isolated(() => reset_works(layout)) catch tasks.StopReport(_) { 
 
 A `Finding` has the failing `example`, its remaining `changes`, and one of `assumptions` for each change. A change is one move or one gap. An assumption is that two fields are adjacent (`:adjacent(a, b)`), a fixed distance apart (`:distance(a, b, bytes)`) or in a certain order (`:order(a, b)`), that a field has a fixed offset (`:offset(a, at)`), or that the record has a fixed size (`:size(bytes)`). One of another kind, such as "this offset fits in a byte", is reported as the nearest of these.
 
-A `Survey` has `entries`, each with an `assumption`, an `example` that breaks it and fails your test, and that example's `changes`. If it `is_complete`, the same search passes once the list is declared, and `layouts` says how many different layouts that covers, counting the original. A clean result over few of them says little. It also has its number of `runs`.
+A `Survey` has `entries`, each with an `assumption`, an `example` that breaks it and fails your test, and that example's `changes`. If it `is_complete`, the same search passes once the list is declared, and `layouts` says how many different layouts that covers, counting the original. A clean result over few of them says little. It also has its number of `runs`. If it `is_stopped_by_budget`, it needed more runs than its budget. If it's incomplete otherwise, a larger budget won't help, but a higher `limit` may.
 
-The examples and their changes are certain. If you've declared no assumptions, and your test relies on one fixed distance and nothing else, a search or a survey names that distance, whatever is pinned between its two fields, or one that holds in just the same arrangements. Otherwise an assumption is only the best fit for the verdicts that were seen. It can be of the wrong kind, or name the wrong fields, mostly in these cases:
+The examples and their changes are certain. If you've declared no assumptions, and your test relies on one fixed distance and nothing else, a search or a survey names that distance, whatever is pinned between its two fields, or one that holds in just the same arrangements. A survey that its budget stops too soon lists nothing. Otherwise an assumption is only the best fit for the verdicts that were seen. It can be of the wrong kind, or name the wrong fields, mostly in these cases:
 - Your code relies on several things at once, or on something of another kind.
 - It relies on the order of a field that has no bytes.
 - What you've declared leaves the fields little room to move, as a known size does in a record with no padding.
@@ -106,12 +116,14 @@ These hold for any description that `Record` accepts. proved.stet has the claims
 - A search is refused only if your test fails on the original. Otherwise it reports the first of the seed's arrangements that fails, as `shuffled` gives them, and returns none only if they all pass.
 - The example fails your test. Giving its `changes` to `rearranged` returns that example, and with any one of them left out, returns a layout that passes, or fails with `:breaks` and an assumption that you declared.
 - If a survey says that it's complete, the same search finds nothing once its list is added to `known`. Each of its examples fails your test, breaks its own assumption and keeps all of the others. No survey lists more than its limit.
+- A survey that returns has run your test just as many times as its `runs` says, and no more often than its budget.
 - `rearranged` never lays out more than 2^55 bytes of gaps. Within that limit, it accepts any changes that are each valid, unless together they break a known assumption. Which ones are valid, and how far a gap is rounded up, are only tested.
 - Choosing between equally likely assumptions takes at most 12 runs for each change, and 2 × (b + 1) more in all, where b is the number of binary digits in the number of fields. For one change, that's 32 runs among 400 fields, and 42 among 10,000.
 
 Where the proofs stop:
 - They're about calls that return. That a search or a survey ends, and that the package doesn't panic, are only tested.
 - Those about a search or a survey are for a test that goes by the layout alone, and has no errors of its own.
+- Runs are counted at the one function that calls your test. That no call goes round it is only tested.
 - That a survey ever gets to be complete, and that `Record` accepts its list, are only tested.
 - Replaying a finding's `changes` is proved where their gaps, rounded up for alignment, add up to at most 2^55 bytes, since `rearranged` refuses more.
 
@@ -125,6 +137,7 @@ Where the proofs stop:
 - Changes give the layout that a slow, plain version gives.
 - Changes that break known assumptions get the first of those named.
 - A survey's `changes` replay, and undoing any one passes or breaks a known or another listed assumption. Its order, its counts, and the examples of an incomplete one are right.
+- A budget that's enough gives the same survey as none. A smaller one makes the same runs until it's spent, uses all of them, and says that it stopped the survey. A survey that ends in an error keeps to its budget too.
 - A valid description is accepted, and an invalid one gets the right error.
 - The right assumption is named, apart from the cases above, and a report says it in the right words.
 - A test with one fixed distance has it named within 80 runs of the first failure among 400 fields, and 120 among 10,000.
@@ -138,7 +151,7 @@ bench/main.stet measures the package's own work, on records with pins and groups
 | 1,000 | 25 µs | 19 to 41 | 10 ms |
 | 10,000 | 0.3 ms | 22 to 58 | 2 s |
 
-The time to explain a failure grows with the square of the number of fields, or faster, and is about a minute at 40,000. With a known size, an arrangement takes about 0.3 ms among 400 fields, and 20 ms among 10,000, where a survey that finds two assumptions takes 10 s.
+The time to explain a failure grows with the square of the number of fields, or faster, and is about a minute at 40,000. With a known size, an arrangement takes about 0.3 ms among 400 fields, and 20 ms among 10,000, where a survey that finds two assumptions takes 10 s. A budget only limits runs of your test: a survey still makes all `tries` arrangements once, to count its `layouts`.
 
 A failure that needs several changes at once takes about that many runs for each of them. A limit that many small changes cross together, such as "these two fields are under 256 bytes apart", usually comes down to one change too. About 1 such search in 100 does worse, most often when two fields have to come close, or many are pinned. It can then take around 1,000 runs and keep more changes, and another seed is likely to do better.
 
