@@ -73,7 +73,7 @@ internal fn simplify<E>(
   record = trials.record
   var simpler = copy edits
   for index in 0..simpler.size {
-    invariant trials.verdict(simpler) == false
+    invariant trials.extends(old trials) and trials.verdict(simpler) == false
 
     simpler = push_along(edit trials, simpler, index, milder(record, simpler[index]), test)
     simpler = push_along(edit trials, simpler, index, narrower(record, simpler[index]), test)
