@@ -110,22 +110,31 @@ A survey tests its guesses against each other, so it does better than a search o
 
 ## What's proved
 These hold for any description that `Record` accepts. proved.stet has the claims about descriptions, searches and surveys.
-- Every layout that your test is handed, in a search or a survey, or that `original`, `shuffled` or `rearranged` returns, is legal by what `offset`, `size_of` and `size` answer. Each field has its size, is aligned and is inside the record, and no two overlap. Pinned fields are where they were, a group's fields keep their order and spacing, and the record is no smaller than the original. It also keeps every known assumption, which is checked on every layout, as the next section says.
-- `read` returns just a field's bytes. `write` replaces just those, so it never damages another field.
+
+Layouts:
+- Every layout is legal, whether your test is handed it, or `original`, `shuffled` or `rearranged` returns it. Each field has its size, is aligned and is inside the record, and no two overlap. Pinned fields are where they were, a group's fields keep their order and spacing, and the record is no smaller than the original.
+- Every layout also keeps your known assumptions. That rule is checked on every call, as the next section says.
 - With no changes you get the layout that you described, with a C compiler's offsets and size where you gave none.
-- A search is refused only if your test fails on the original. Otherwise it reports the first of the seed's arrangements that fails, as `shuffled` gives them, and returns none only if they all pass.
-- The example fails your test. Giving its `changes` to `rearranged` returns that example, and with any one of them left out, returns a layout that passes, or fails with `:breaks` and an assumption that you declared.
-- If a survey says that it's complete, the same search finds nothing once its list is added to `known`. Each of its examples fails your test, breaks its own assumption and keeps all of the others. No survey lists more than its limit.
-- A survey that returns has run your test just as many times as its `runs` says, and no more often than its budget.
-- `rearranged` never lays out more than 2^55 bytes of gaps. Within that limit, it accepts any changes that are each valid, unless together they break a known assumption. Which ones are valid, and how far a gap is rounded up, are only tested.
-- Choosing between equally likely assumptions takes at most 12 runs for each change, and 2 × (b + 1) more in all, where b is the number of binary digits in the number of fields. For one change, that's 32 runs among 400 fields, and 42 among 10,000.
+- `read` returns just a field's bytes. `write` replaces just those, so it never damages another field.
+- `rearranged` refuses gaps that add up to more than 2^55 bytes. Within that limit, it accepts any changes that are each valid, unless together they break a known assumption. Which ones are valid, and how far a gap is rounded up, are only tested.
+
+A search:
+- It's refused only if your test fails on the original. Otherwise it reports the first of the seed's arrangements that fails, as `shuffled` gives them, and returns none only if they all pass.
+- Its example fails your test, and giving its `changes` to `rearranged` returns that example. Leave any one of them out, and your test passes, or else `rearranged` refuses the rest for breaking a known assumption.
+- Its last step, choosing between equally likely assumptions, takes at most 12 runs for each change, and 2 × (b + 1) more, where b is the number of binary digits in the number of fields. For one change, that's 32 runs among 400 fields, and 42 among 10,000. The runs before that step, which narrow the failure and rule out other assumptions, have no proved limit.
+
+A survey:
+- If it says that it's complete, the same search finds nothing once its list is added to `known`. Each example then fails your test, breaks its own assumption and keeps all of the others.
+- It lists no more than its limit.
+- It has run your test just as many times as its `runs` says, and no more often than its budget.
 
 Where the proofs stop:
 - They're about calls that return. That a search or a survey ends, and that the package doesn't panic, are only tested.
-- Those about a search or a survey are for a test that goes by the layout alone, and has no errors of its own.
-- Runs are counted at the one function that calls your test. That no call goes round it is only tested.
-- That a survey ever gets to be complete, and that `Record` accepts its list, are only tested.
-- Replaying a finding's `changes` is proved where their gaps, rounded up for alignment, add up to at most 2^55 bytes, since `rearranged` refuses more.
+- Those about a search or a survey are for a test that always gives the same verdict on the same layout, and has no errors of its own.
+- They don't say that the right assumptions are named, or all of them. A clean search or a complete survey only speaks for the arrangements that it tried.
+- Runs are counted in the one function that calls your test. That nothing else calls it is only tested.
+- That a survey is refused only when a search would be, that it ever gets to be complete, and that `Record` accepts its list, are only tested. So are its `changes`, and the examples of an incomplete one.
+- Replaying a finding's `changes` is proved only within the limit of 2^55 bytes of gaps.
 
 ## What's checked on every search
 - This is for a test that's flaky. Before a finding or a survey's entry is returned, your test is run again on the example, which has to fail, and with each change undone that can be, which has to pass. Otherwise the call fails with `:unrepeatable`.
