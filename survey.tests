@@ -1,5 +1,6 @@
+import random
 import ./fieldshuffle { explore, original, rearranged, survey }
-import ./samples { Pick, Sample, Sketch, connection, is_kept, is_lucky, numbers, words }
+import ./samples { Pick, Sample, Sketch, connection, is_kept, is_lucky, numbers, touch, words }
 
 fn keeps_all(assumptions: [Assumption], layout: Layout) -> Bool {
   assumptions.all(one => is_kept(one, layout))
@@ -490,4 +491,28 @@ test "a test may run a search of its own, and those runs don't come out of the b
   record = words(3)
   found = budgeted(record, 1, budget: 5, test: _ => explore(record, 1, test: _ => true) is none)
   expect found.is_stopped_by_budget
+}
+
+test "a test that ignores its layout, and breaks, is refused, with or without a budget" {
+  (record, seed, budget) = (words(6), each(0..10), each(none, some(200)))
+  for working in 1..=50 {
+    var runs = 0
+    expect survey(record, seed, budget: budget, test: _ => {
+      runs += 1
+      runs <= working
+    }) fails TestError.unrepeatable
+  }
+}
+
+test "a test that fails one run in ten at random gets a survey or an error, within its budget" {
+  (record, budget) = (words(6), each(none, some(40)))
+  for seed in 0..1000 {
+    var rng = random.new(seed), runs = 0
+    _ = survey(record, seed, budget: budget, test: layout => {
+      runs += 1
+      rng.below(10) > 0 and touch(layout, "f1", "f2")
+    }) catch TestError(_) {}
+
+    if budget is some(most) { expect runs <= most }
+  }
 }
