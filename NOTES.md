@@ -18,6 +18,7 @@ None.
 12. A survey always ends, and lists no more than my limit.
 13. A survey never runs my test more often than its budget. Every run counts, including those on the original and any that repeat a layout.
 14. A budget that's enough, even exactly, gives me just the survey that I'd get without one.
+15. No verdicts from my test, in any sequence, make a search or a survey panic.
 
 ## Other rules that a user would notice
 - A description is refused if its own layout breaks its constraints, or if a group has an outsider between its fields. Groups that share a field count as one.

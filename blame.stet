@@ -11,7 +11,7 @@ import ./record { Record }
 import ./simplify { as_gaps, push_along }
 import ./trials { OutOfRuns, Trials }
 
-// Returns a fact for each edit.
+// Given edits that don't lead to the original layout, returns a fact for each.
 internal fn blame<E>(
   edit trials: Trials,
   edits: [Edit],

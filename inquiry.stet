@@ -207,6 +207,8 @@ fn Inquiry.narrow_in<E>(
     narrow(edit trials, failure, test)
   }
 
+  // These trials don't know what passed in earlier searches, so they may even end at the original.
+  if @verdicts.get(place(@record, example)) == true { fail TestError.unrepeatable }
   if not repeats(edit trials, example, test) { fail TestError.unrepeatable }
   @examples.push_unique(example)
   @undone.extend(undoings(trials.record, example))
