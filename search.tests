@@ -221,6 +221,33 @@ test "a test that fails just once, or never recovers, isn't blamed on a layout" 
   }) fails TestError.unrepeatable
 }
 
+test "a test that breaks isn't blamed on a layout, even if no change can be undone" {
+  fields = numbers([("f0", 4), ("f1", 2), ("f2", 2), ("f3", 4)])
+  (record, seed) = (Record(fields, known: [:size(12)]), each(0..10))
+  for working in 1..=100 {
+    var runs = 0
+    expect explore(record, seed, test: _ => {
+      runs += 1
+      runs <= working
+    }) fails TestError.unrepeatable
+  }
+}
+
+test "a test that breaks late doesn't get the wrong assumption named" {
+  (record, seed, planted) = (words(12), each(0..10), Assumption.distance("f2", "f7", 20))
+  for working in 1..=200 {
+    var runs = 0
+    found = explore(record, seed, test: layout => {
+      runs += 1
+      runs <= working and is_kept(planted, layout)
+    }) catch :unrepeatable {
+      continue
+    }
+
+    expect found is some(finding) and finding.assumptions == [planted]
+  }
+}
+
 test "one wrong verdict, on any run, never leads to a false finding" {
   record = words(8)
   seed = each(0..4)

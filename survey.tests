@@ -516,3 +516,18 @@ test "a test that fails one run in ten at random gets a survey or an error, with
     if budget is some(most) { expect runs <= most }
   }
 }
+
+test "a test that breaks late is refused, or gets just its own assumption listed" {
+  (record, seed, planted) = (words(12), each(0..10), Assumption.distance("f2", "f7", 20))
+  for working in 1..=200 {
+    var runs = 0
+    found = survey(record, seed, test: layout => {
+      runs += 1
+      runs <= working and is_kept(planted, layout)
+    }) catch :unrepeatable {
+      continue
+    }
+
+    expect found.is_complete and found.assumptions() == [planted]
+  }
+}
