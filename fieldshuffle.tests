@@ -70,3 +70,57 @@ test "whatever its test's verdicts, a search or a survey returns, or says that t
     ) catch :unrepeatable {}
   }
 }
+
+// A test that works for its first runs, and then fails whatever the layout.
+data Breaking { planted: List<Assumption>, working: Int, runs: Int = 0 }
+
+fn Breaking.run(edit self, layout: Layout) -> Bool {
+  @runs += 1
+  @runs <= @working and @planted.all(one => is_kept(one, layout))
+}
+
+test "whenever its test breaks, a search says so, or gives the answer that it would have" (
+  subject: Subject,
+  seed: Int,
+) {
+  (record, planted) = (subject.record(), subject.planted())
+  var sound = Breaking { planted, working: Int.max_value() }
+  whole = explore(record, seed, tries: 10, test: layout => sound.run(layout))
+  for working in 1..=sound.runs {
+    var test = Breaking { planted, working }
+    found = explore(record, seed, tries: 10, test: layout => test.run(layout)) catch :unrepeatable {
+      expect working < sound.runs
+      continue
+    }
+
+    expect found == whole
+  }
+}
+
+test "whenever its test breaks, so does a survey, unless its budget stops it" (
+  subject: Subject,
+  seed: Int,
+  limit: Limit,
+  is_budgeted: Bool,
+) {
+  (record, planted) = (subject.record(), subject.planted())
+  var sound = Breaking { planted, working: Int.max_value() }
+  whole = survey(record, seed, tries: 10, limit: limit, test: layout => sound.run(layout))
+  budget = if is_budgeted { some(whole.runs) } else { none }
+  for working in 1..=whole.runs {
+    var test = Breaking { planted, working }
+    found = survey(
+      record,
+      seed,
+      tries: 10,
+      limit: limit,
+      budget: budget,
+      test: layout => test.run(layout),
+    ) catch :unrepeatable {
+      expect working < whole.runs
+      continue
+    }
+
+    expect found == whole or (found.is_stopped_by_budget and test.runs == budget)
+  }
+}
