@@ -19,6 +19,7 @@ None.
 13. A survey never runs my test more often than its budget. Every run counts, including those on the original and any that repeat a layout.
 14. A budget that's enough, even exactly, gives me just the survey that I'd get without one.
 15. No verdicts from my test, in any sequence, make a search or a survey panic.
+16. If my test breaks after any number of runs from 1 up, and then fails whatever the layout, I get the error for a test that both passed and failed on one layout, or else just the answer that I'd have got had it kept working. Only a survey that its budget stops is excused. Noticing takes no extra run of a test that always passes.
 
 ## Other rules that a user would notice
 - A description is refused if its own layout breaks its constraints, or if a group has an outsider between its fields. Groups that share a field count as one.

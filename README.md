@@ -34,7 +34,7 @@ fn main() {
 }
 ```
 ```text
-Arrangement 1 of seed 1 fails. After 11 runs, it comes down to:
+Arrangement 1 of seed 1 fails. After 12 runs, it comes down to:
 - a gap of 4 bytes before received, so the code may assume that received directly follows sent
 Failing layout: magic@0 address@4 port@8 sent@12 received@20 (24 bytes)
 ```
@@ -59,7 +59,7 @@ declared = Record(fields, pinned: ["magic"], known: found.assumptions())
 - address comes before port, which is broken by: port moves before address
 - received directly follows sent, which is broken by: sent moves before port
 - the record's size is 20 bytes, which is broken by: a gap of 4 bytes at the end
-Complete after 104 runs. With this list declared, a search passes on 6 different layouts.
+Complete after 105 runs. With this list declared, a search passes on 6 different layouts.
 ```
 
 **If each run is costly,** give the survey a budget, as in `survey(record, seed: 1, budget: 60, test: works)`. That's the most times that it may run your test, counting runs on the original and those that repeat a layout. A budget that's enough changes nothing. Otherwise the survey stops when it's spent, and returns what it has found by then, marked incomplete:
@@ -70,7 +70,9 @@ Complete after 104 runs. With this list declared, a search passes on 6 different
 Incomplete after 60 runs, because its budget ran out. With this list declared, a search has 21 different layouts to try.
 ```
 
-Its examples are as certain as ever. Its list may be empty, and may have guesses that more runs would have dropped. It leaves out an assumption whose example isn't narrowed down yet, or has to be narrowed again, so a larger budget sometimes gives a shorter list.
+Its examples are as certain as ever, so long as your test keeps working. Its list may be empty, and may have guesses that more runs would have dropped. It leaves out an assumption whose example isn't narrowed down yet, or has to be narrowed again, so a larger budget sometimes gives a shorter list.
+
+**If your test breaks partway,** and then fails whatever the layout, as on a full disk, the call fails with `:unrepeatable`, or else gives just the answer that a working test would have got. Noticing that takes one more run of the original at the end, unless the test has always passed. A survey that its budget stops has no run left for it, so it may list assumptions that only a broken test led to.
 
 **If your code may panic** on a strange layout, as by running off the end of the bytes, have that count as a failure. Otherwise it ends the program. With `import tasks`, pass this as the test:
 
@@ -137,7 +139,8 @@ Where the proofs stop:
 - Replaying a finding's `changes` is proved only within the limit of 2^55 bytes of gaps.
 
 ## What's checked on every search
-- This is for a test that's flaky. Before a finding or a survey's entry is returned, your test is run again on the example, which has to fail, and with each change undone that can be, which has to pass. Otherwise the call fails with `:unrepeatable`.
+- This is for a test that's flaky. Before a finding or a survey's entry is returned, your test is run again on the example, which has to fail, and with each change undone that can be, which has to pass. Otherwise the call fails with `:unrepeatable`. Not every flaky test is caught.
+- Once your test has failed, the last run is of the original, which has to pass too. A survey that its budget stops leaves that out.
 - Each layout is checked against the known assumptions before your test gets it. The code that makes it fit them isn't proved, and if it went wrong, the package would panic.
 
 ## What's only tested
@@ -147,6 +150,7 @@ Where the proofs stop:
 - Changes that break known assumptions get the first of those named.
 - A survey's `changes` replay, and undoing any one passes or breaks a known or another listed assumption. Its order, its counts, and the examples of an incomplete one are right.
 - A budget that's enough gives the same survey as none. A smaller one makes the same runs until it's spent, uses all of them, and says that it stopped the survey. A survey that ends in an error keeps to its budget too.
+- A test that breaks after any number of runs gets `:unrepeatable` or the working test's answer, unless a budget stops the survey. No sequence of verdicts leads to a panic.
 - A valid description is accepted, and an invalid one gets the right error.
 - The right assumption is named, apart from the cases above, and a report says it in the right words.
 - A test with one fixed distance has it named within 80 runs of the first failure among 400 fields, and 120 among 10,000.

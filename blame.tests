@@ -277,7 +277,7 @@ test "a test with two assumptions gets a bystander blamed no more often than it 
 }
 
 test "a record with no pins takes no more runs than it has" {
-  (kind, limit) = each((Kind.adjacent, 1483), (:distance, 2050), (:order, 2107), (:offset, 2316))
+  (kind, limit) = each((Kind.adjacent, 1583), (:distance, 2150), (:order, 2207), (:offset, 2416))
   (bystanders, runs) = tally(words(60), [kind])
   expect bystanders == 0 and runs <= limit
 }

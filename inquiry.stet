@@ -215,6 +215,19 @@ fn Inquiry.narrow_in<E>(
   example
 }
 
+// Ends a survey as a search ends, by making sure that the test hasn't broken along the way. With no
+// examples, it has never failed, so that takes no run.
+internal fn Inquiry.recheck_original<E>(edit self, test: fn(Layout) -> Bool fails E)
+    fails E | TestError | OutOfRuns {
+  claim if succeeds or fails OutOfRuns(_) { @has_counted(old self) } except [test]
+
+  if @examples.is_empty() { return }
+  var trials = Trials(@record, @runs_left())
+  passed = trials.run([], test) catch OutOfRuns(_) { @cut_short(trials) }
+  @absorb(trials)
+  if not passed { fail TestError.unrepeatable }
+}
+
 // Whether the test has passed without this fact, in any of the searches.
 fn Inquiry.clears(self, fact: Fact) -> Bool {
   @verdicts.any((placement, passed) => passed and not fact.holds(@record, placement))

@@ -111,6 +111,9 @@ internal fn find<E>(
     if not repeats(edit trials, narrowed, test) { fail TestError.unrepeatable }
     clear_suspects(edit trials, seed, max_gap, test)
     facts = blame(edit trials, narrowed, test)
+
+    // A test that has broken fails on every layout from then on, so this has to be the last run.
+    if not trials.run([], test) { fail TestError.unrepeatable }
     return Finding {
       seed,
       index,

@@ -98,10 +98,12 @@ internal fn take_survey<E>(
   var inquiry = Inquiry(record, seed, tries, max_gap, budget), facts = List<Fact>()
   {
     if complete_list(edit inquiry, edit facts, limit, test) is some(entries) {
+      inquiry.recheck_original(test)
       return conclude(inquiry, entries, is_complete: true)
     }
 
     entries = partial_list(edit inquiry, facts, limit, test)
+    inquiry.recheck_original(test)
     conclude(inquiry, entries, is_complete: false)
   } catch OutOfRuns(_) {
     entries = list_so_far(inquiry, facts, limit)
