@@ -1,8 +1,9 @@
 // Checks that a survey counts the layouts that it never runs, without keeping them. It takes too
 // many of them for a test that isn't optimized.
 
+import random
 import tasks
-import ../fieldshuffle { Field, Record, survey }
+import ../fieldshuffle { Assumption, Field, Layout, Record, original, shuffled, survey }
 
 fn words(count: Size) -> List<Field> {
   List.filled_by(count, i => Field { name: "f{i}", size: 4, alignment: 4 })
@@ -20,6 +21,38 @@ fn counts_every_try() -> Bool {
   found.runs == 5 and found.is_stopped_by_budget and found.layouts == 100_001
 }
 
+// A survey may keep a few copies of each layout that it runs, but only some words for each other.
+fn is_thrifty(seed: Int) -> Bool {
+  var rng = random.new(seed)
+  (count, tries, budget) = (rng.between(200, 400), 20_000, rng.between(1, 100))
+  fields = words(count)
+
+  // With few fields left free, many of the tries repeat a layout.
+  free = if seed % 2 == 0 { count } else { rng.between(5, 7) }
+  known = List.filled(Int(seed % 3 == 0), Assumption.order("f0", "f2"))
+  pinned = fields[free..].map(field => field.name[..])
+  record = Record(fields, pinned, known: known)
+  is_picky = seed % 4 < 2
+
+  memory = (1 << 20) + 4 * budget * 8 * count + 128 * tries
+  found = tasks.isolated(limits: tasks.Limits { memory }, () => {
+    survey(record, seed, tries, budget: budget, test: layout => {
+      not is_picky or layout.offset("f1") < layout.offset("f3")
+    })
+  })
+
+  declared = Record(fields, pinned, known: known + found.assumptions())
+  var seen = Set.of([offsets(original(declared), fields)])
+  for index in 0..tries { seen.add(offsets(shuffled(declared, seed, index), fields)) }
+  Console.print("{found.layouts} of {seen.size} layouts are counted")
+  found.layouts == seen.size
+}
+
+fn offsets(layout: Layout, fields: [Field]) -> List<Int> {
+  fields.map(field => layout.offset(field.name)) + [layout.size()]
+}
+
 fn main() -> u8 {
-  if counts_every_try() { 0 } else { 1 }
+  outcomes = [counts_every_try()].list() + List.filled_by(8, is_thrifty)
+  if outcomes.has(false) { 1 } else { 0 }
 }
