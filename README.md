@@ -164,7 +164,7 @@ bench/main.stet measures the package's own work, on records with pins and groups
 | 1,000 | 25 µs | 19 to 41 | 10 ms |
 | 10,000 | 0.3 ms | 22 to 58 | 2 s |
 
-The time to explain a failure grows with the square of the number of fields, or faster, and is about a minute at 40,000. With a known size, an arrangement takes about 0.3 ms among 400 fields, and 20 ms among 10,000, where a survey that finds two assumptions takes 10 s. A budget only limits runs of your test: a survey still makes all `tries` arrangements once, to count its `layouts`.
+The time to explain a failure grows with the square of the number of fields, or faster, and is about a minute at 40,000. With a known size, an arrangement takes about 0.3 ms among 400 fields, and 20 ms among 10,000, where a survey that finds two assumptions takes 10 s. A budget only limits runs of your test: a survey still makes all `tries` arrangements, to count its `layouts`. That takes under 100 bytes for each, but it keeps every layout that it does run.
 
 A failure that needs several changes at once takes about that many runs for each of them. A limit that many small changes cross together, such as "these two fields are under 256 bytes apart", usually comes down to one change too. About 1 such search in 100 does worse, most often when two fields have to come close, or many are pinned. It can then take around 1,000 runs and keep more changes, and another seed is likely to do better.
 

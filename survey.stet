@@ -2,6 +2,7 @@
 
 import ./assumption { Assumption, Fact }
 import ./change { Change, to_changes }
+import ./count { count_different, digest_of }
 import ./inquiry { Inquiry, assuming, names, passes_search }
 import ./layout { Layout }
 import ./mend { arrange }
@@ -166,12 +167,12 @@ fn complete_list<E>(
 
 fn conclude(inquiry: Inquiry, take entries: List<Entry>, is_complete: Bool) -> Survey {
   record = inquiry.record.declaring(entries.map(entry => entry.assumption))
-  var placements = Set.of([place(record, [])])
-  for index in 0..inquiry.tries {
-    placements.add(arrange(record, shuffled_edits(record, inquiry.seed, index, inquiry.max_gap)))
-  }
+  layouts = count_different(inquiry.tries, digest_of, turn => {
+    if turn == 0 { return place(record, []) }
+    arrange(record, shuffled_edits(record, inquiry.seed, turn - 1, inquiry.max_gap))
+  })
 
-  Survey { entries, is_complete, layouts: placements.size, runs: inquiry.runs }
+  Survey { entries, is_complete, layouts, runs: inquiry.runs }
 }
 
 // Lists up to `limit` facts, the likely ones if it can. Each example is narrowed with just those
