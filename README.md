@@ -154,6 +154,7 @@ Where the proofs stop:
 - A valid description is accepted, and an invalid one gets the right error.
 - The right assumption is named, apart from the cases above, and a report says it in the right words.
 - A test with one fixed distance has it named within 80 runs of the first failure among 400 fields, and 120 among 10,000.
+- With a known size, a search for one order takes at most 200 runs in all among 400 fields, and 300 among 5,000.
 - Narrowing takes few runs, on records of up to 10,000 fields, and tries no layout that's far larger than the one that failed. The second is only tested with no known assumptions.
 
 bench/main.stet measures the package's own work, on records with pins and groups and a test with one assumption:
@@ -168,4 +169,4 @@ The time to explain a failure grows with the square of the number of fields, or 
 
 A failure that needs several changes at once takes about that many runs for each of them. A limit that many small changes cross together, such as "these two fields are under 256 bytes apart", usually comes down to one change too. About 1 such search in 100 does worse, most often when two fields have to come close, or many are pinned. It can then take around 1,000 runs and keep more changes, and another seed is likely to do better.
 
-In a large record with a known size and no padding, most fields can only trade places with others of their size. Narrowing there can take a few hundred runs, and keep dozens of changes.
+In a large record with a known size and no padding, most fields can only trade places with others of their size. One order still takes about 40 runs among 400 fields, and 50 among 5,000. But if no one move or trade fails your test, narrowing can take hundreds of runs, and keep dozens of changes. That happens in under 1 search in 100, with fields of many sizes, or with so many known orders that the two fields can't pass each other alone.

@@ -8,6 +8,7 @@ import ./mend { are_allowed, arrange }
 import ./narrow { bisect, is_needed, must_stay, prune, prune_mended, without }
 import ./place { Edit, are_sound }
 import ./record { Record }
+import ./retrace { retrace }
 import ./shuffle { GapLimit, shuffled_edits }
 import ./simplify { as_gaps, condense, simplify }
 import ./trials { OutOfRuns, Trials, gives }
@@ -150,6 +151,7 @@ internal fn narrow<E>(
   var narrowed = if trials.passes(gaps, test) { copy edits } else { gaps }
 
   narrowed = condense(edit trials, narrowed, test)
+  narrowed = retrace(edit trials, narrowed, test)
   narrowed = bisect(edit trials, narrowed, test)
   narrowed = prune(edit trials, narrowed, test)
   narrowed = simplify(edit trials, narrowed, test)

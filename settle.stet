@@ -22,6 +22,27 @@ type Floor {
 
 // Takes how far each unit would like to move, and returns how far each block does.
 internal fn settle(record: Record, units: [Unit], wanted: [Int]) -> List<Int> {
+  Floor(record, units, wanted).block_shifts()
+}
+
+// Given how far each block has moved, sends the first `count` units home, and returns the same of
+// what's left. They go one at a time, and each only disturbs those that are in its way.
+internal fn send_home(record: Record, units: [Unit], shifts: [Int], count: Size) -> List<Int> {
+  var floor = Floor(record, units, units.map(unit => shifts[unit.blocks[0]]))
+  at_home = List.filled(units.size, 0)
+  for unit in 0..count {
+    if floor.shifts[unit] == 0 { continue }
+    floor.spots.retain(spot => spot.unit != unit)
+    evicted = floor.evict_for(unit)
+    floor.put(unit, 0)
+    floor.rehouse(evicted, at_home)
+  }
+
+  floor.block_shifts()
+}
+
+// Gives every unit a spot.
+fn Floor.new(record: Record, units: [Unit], wanted: [Int]) -> Floor {
   var floor = Floor {
     record,
     units,
@@ -34,25 +55,35 @@ internal fn settle(record: Record, units: [Unit], wanted: [Int]) -> List<Int> {
     .sorted_by(unit => rank(units[unit], wanted[unit]))
 
   // Those that can have just what they want go first, so that one clash doesn't lead to another.
-  var displaced = Deque<Size>()
+  var displaced = List<Size>()
   for unit in queue {
     shift = if units[unit].is_fixed { 0 } else { wanted[unit].round_up(units[unit].alignment) }
-    if floor.fits(unit, shift) { floor.put(unit, shift) } else { displaced.push_back(unit) }
+    if floor.fits(unit, shift) { floor.put(unit, shift) } else { displaced.push(unit) }
   }
 
-  while displaced.pop_front() is some(unit) {
-    shift = floor.nearest(unit, wanted[unit])
+  floor.rehouse(displaced, wanted)
+  floor
+}
+
+// Finds these units a spot each, and then any that they evict.
+fn Floor.rehouse(edit self, displaced: [Size], wanted: [Int]) {
+  var waiting = Deque<Size>()
+  for unit in displaced { waiting.push_back(unit) }
+  while waiting.pop_front() is some(unit) {
+    shift = @nearest(unit, wanted[unit])
     if shift is none {
-      for other in floor.evict_for(unit) { displaced.push_back(other) }
+      for other in @evict_for(unit) { waiting.push_back(other) }
     }
 
-    floor.put(unit, shift else 0)
+    @put(unit, shift else 0)
   }
+}
 
-  var shifts = List.filled(record.blocks.size, 0)
-  for index, unit in units {
+fn Floor.block_shifts(self) -> List<Int> {
+  var shifts = List.filled(@record.blocks.size, 0)
+  for index, unit in @units {
     for block in unit.blocks {
-      shifts[block] = floor.shifts[index] else panic("a unit has no spot")
+      shifts[block] = @shifts[index] else panic("a unit has no spot")
     }
   }
 

@@ -35,3 +35,27 @@ test "wherever units are wanted, they get spots that keep every assumption" (
   expect known.all(one => is_kept(one, layout))
   expect List.filled_by(shifts.size, index => shift_of(record, layout.placement, index)) == shifts
 }
+
+test "a unit that's sent home only disturbs the one that's in its way" {
+  record = words(4, known: [:size(16)])
+  shifts = send_home(record, units_of(record), [8, 8, -4, -12], 1)
+  expect "{Layout(record, restate(record, shifts))}" == "f0@0 f2@4 f3@8 f1@12 (16 bytes)"
+}
+
+test "the units that are sent home stay there, and the rest still keep every assumption" (
+  sketches: List<Sketch>,
+  picks: List<Pick>,
+  wishes: List<i8>,
+  sent: u8,
+) {
+  sample = Sample(sketches)
+  record = sample.record(picks.map(pick => sample.assumption(pick)))
+  units = units_of(record)
+  count = Int(sent) % (units.size + 1)
+  away = settle(record, units, List.filled_by(units.size, i => Int(wishes.get(i) else 0)))
+  shifts = send_home(record, units, away, count)
+  layout = Layout(record, restate(record, shifts))
+
+  expect List.filled_by(shifts.size, index => shift_of(record, layout.placement, index)) == shifts
+  expect units[..count].all(unit => unit.blocks.all(block => shifts[block] == 0))
+}
