@@ -101,3 +101,16 @@ fn bisect_growing(record: Record, gaps: Size, bytes: Size) -> Int {
 test "the wide gaps that stand in for others don't add up to an overflow" {
   expect bisect_growing(words(3), 64, 1 << 46) <= 1 << 55
 }
+
+type GapCount = Int where 1 <= it <= 128
+type Halvings = Int where 0 <= it <= 12
+
+test "whatever gaps fail, bisecting keeps within the limit on gaps" (
+  seed: Int,
+  gaps: GapCount,
+  halvings: Halvings,
+) {
+  var rng = random.new(seed)
+  record = random_record(edit rng, 8, has_pins: false)
+  expect bisect_growing(record, gaps, ((1 << 53) / gaps) >> halvings) <= 1 << 55
+}
