@@ -40,7 +40,7 @@ ChangeError is Shown {
 }
 
 // This is far more than any memory holds, and keeps the offsets from overflowing.
-const max_gaps = 1 << 55
+internal const max_gaps = 1 << 55
 
 // The gaps aren't so wide that `rearranged` would refuse them.
 internal spec fn are_within_limit(record: Record, changes: [Change]) -> Bool {

@@ -1,5 +1,6 @@
 // Drops the edits that a failure doesn't need, and merges those that only add up.
 
+import ./change { max_gaps }
 import ./layout { Layout }
 import ./mend { are_allowed, mended }
 import ./place { Edit, are_sound, gap_at, place }
@@ -58,7 +59,8 @@ internal fn bisect<E>(
   claim if succeeds { trials.verdict(result) == false }
   claim if succeeds and are_sound(trials.record, edits) { are_sound(trials.record, result) }
 
-  width = place(trials.record, edits).size
+  // Each pair of edits may be traded for a gap this wide, and those mustn't add up to an overflow.
+  width = min(place(trials.record, edits).size, max_gaps / (edits.size + 1))
   var needed = List<Edit>(), left = edits.size
   while left > 0 and trials.passes(needed, test) {
     invariant trials.extends(old trials) and 0 <= left <= edits.size
