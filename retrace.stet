@@ -30,7 +30,7 @@ internal fn retrace<E>(
   for (block, is_later) in strays(edit trials, edits, test) {
     invariant trials.extends(old trials) and trials.verdict(edits) == false
 
-    if record.blocks[block].is_pinned { continue }
+    if record.blocks[block].is_pinned { panic("a pinned block has moved") }
     slot = furthest_slot(record, block, is_later)
     if not trials.passes([:move(block, slot)], test) { return [:move(block, slot)] }
 
