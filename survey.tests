@@ -531,3 +531,16 @@ test "a test that breaks late is refused, or gets just its own assumption listed
     expect found.is_complete and found.assumptions() == [planted]
   }
 }
+
+test "a survey whose last change can't be undone still notices that its test has broken" {
+  record = words(8, known: [:distance("f4", "f6", 8), :size(32)])
+  planted: List<Assumption> = [:order("f1", "f7"), :offset("f6", 24)]
+  whole = survey(record, 5588, tries: 10, limit: 2, test: layout => keeps_all(planted, layout))
+  for working in 1..whole.runs {
+    var runs = 0
+    expect survey(record, 5588, tries: 10, limit: 2, test: layout => {
+      runs += 1
+      runs <= working and keeps_all(planted, layout)
+    }) fails TestError.unrepeatable
+  }
+}
