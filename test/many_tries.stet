@@ -3,20 +3,31 @@
 
 import random
 import tasks
-import ../fieldshuffle { Assumption, Field, Layout, Record, original, shuffled, survey }
+import ../fieldshuffle { Assumption, Field, Layout, Record, Survey, original, shuffled, survey }
 
 fn words(count: Size) -> List<Field> {
   List.filled_by(count, i => Field { name: "f{i}", size: 4, alignment: 4 })
 }
 
-fn counts_every_try() -> Bool {
-  record = Record(words(400))
-
-  // This leaves room for the rest of a program of 32 MiB.
-  found = tasks.isolated(limits: tasks.Limits { memory: 24 << 20 }, () => {
-    survey(record, seed: 1, tries: 100_000, budget: 5, test: _ => true)
+// Surveys a test that always passes, or a picky one that wants an order, with a limit on memory.
+fn survey_within(
+  memory: Int,
+  record: Record,
+  seed: Int,
+  tries: Int,
+  budget: Int,
+  is_picky: Bool,
+) -> Survey {
+  tasks.isolated(limits: tasks.Limits { memory }, () => {
+    survey(record, seed, tries, budget: budget, test: layout => {
+      not is_picky or layout.offset("f1") < layout.offset("f3")
+    })
   })
+}
 
+fn counts_every_try() -> Bool {
+  memory = 24 << 20  // This leaves room for the rest of a program of 32 MiB.
+  found = survey_within(memory, Record(words(400)), 1, tries: 100_000, budget: 5, is_picky: false)
   Console.print("{found}")
   found.runs == 5 and found.is_stopped_by_budget and found.layouts == 100_001
 }
@@ -32,15 +43,9 @@ fn is_thrifty(seed: Int) -> Bool {
   known = List.filled(Int(seed % 3 == 0), Assumption.order("f0", "f2"))
   pinned = fields[free..].map(field => field.name[..])
   record = Record(fields, pinned, known: known)
-  is_picky = seed % 4 < 2
 
   memory = (1 << 20) + 4 * budget * 8 * count + 128 * tries
-  found = tasks.isolated(limits: tasks.Limits { memory }, () => {
-    survey(record, seed, tries, budget: budget, test: layout => {
-      not is_picky or layout.offset("f1") < layout.offset("f3")
-    })
-  })
-
+  found = survey_within(memory, record, seed, tries, budget, is_picky: seed % 4 < 2)
   declared = Record(fields, pinned, known: known + found.assumptions())
   var seen = Set.of([offsets(original(declared), fields)])
   for index in 0..tries { seen.add(offsets(shuffled(declared, seed, index), fields)) }
