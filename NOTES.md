@@ -39,6 +39,6 @@ None.
 - A report names a group by its first or last field. A fixed distance from a pinned field is reported as a fixed offset.
 - A survey lists what my test relies on beyond what I declared, each once. It's sorted by where the first field is in the original, and then the second, with the size last.
 - A survey's list is incomplete if it needs more than the limit, if its budget stops it, or if it hasn't settled after a few rounds for each assumption. Its count of layouts is then those that the search would try if they all passed.
-- A budget stops a survey when it needs one more run. It says so even if it had outgrown its limit too.
+- A budget stops a survey when it needs one more run, even if that's only the last one, which checks that the test hasn't broken. It says so even if it had outgrown its limit too.
 - A survey that its budget stops lists an assumption only if it has named it, and has an example that keeps rules 4 and 5 with no more runs. So it leaves out a failure that it was still working on, and a larger budget may give a shorter list.
 - Of lists that say the same, a survey gives offsets where it can, and otherwise the distance from each field to the next that's tied to it.

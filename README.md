@@ -104,9 +104,9 @@ A survey tests its guesses against each other, so it does better than a search o
 
 | Fields | Tests | Exactly right | Other words for the same | Wrong | Average runs |
 |-:|-:|-:|-:|-:|-:|
-| 12 | 500 | 352 (70%) | 135 | 13 | 280 |
-| 60 | 500 | 468 (94%) | 31 | 1 | 335 |
-| 400 | 50 | 49 (98%) | 1 | 0 | 546 |
+| 12 | 500 | 353 (71%) | 134 | 13 | 282 |
+| 60 | 500 | 468 (94%) | 31 | 1 | 337 |
+| 400 | 50 | 49 (98%) | 1 | 0 | 509 |
 
 "Other words for the same" is a list that no sampled arrangement tells from the drawn one, such as two offsets for an offset and a distance. A test that fits none of the five kinds can take thousands of runs to survey.
 
@@ -123,7 +123,7 @@ Layouts:
 A search:
 - It's refused only if your test fails on the original. Otherwise it reports the first of the seed's arrangements that fails, as `shuffled` gives them, and returns none only if they all pass.
 - Its example fails your test, and giving its `changes` to `rearranged` returns that example. Leave any one of them out, and your test passes, or else `rearranged` refuses the rest for breaking a known assumption.
-- Its last step, choosing between equally likely assumptions, takes at most 12 runs for each change, and 2 × (b + 1) more, where b is the number of binary digits in the number of fields. For one change, that's 32 runs among 400 fields, and 42 among 10,000. The runs before that step, which narrow the failure and rule out other assumptions, have no proved limit.
+- Its step of choosing between equally likely assumptions takes at most 12 runs for each change, and 2 × (b + 1) more, where b is the number of binary digits in the number of fields. For one change, that's 32 runs among 400 fields, and 42 among 10,000. The runs before that step, which narrow the failure and rule out other assumptions, have no proved limit, and one more comes after it.
 
 A survey:
 - If it says that it's complete, the same search finds nothing once its list is added to `known`. Each example then fails your test, breaks its own assumption and keeps all of the others.
@@ -148,22 +148,22 @@ Where the proofs stop:
 - They stay varied under known assumptions, whose order and repeats make no difference.
 - Changes give the layout that a slow, plain version gives.
 - Changes that break known assumptions get the first of those named.
-- A survey's `changes` replay, and undoing any one passes or breaks a known or another listed assumption. Its order, its counts, and the examples of an incomplete one are right.
+- A survey's `changes` replay, and undoing any one passes or breaks a known or another listed assumption. Its order, its counts, and the examples of an incomplete one are right. It doesn't keep the layouts that it never runs.
 - A budget that's enough gives the same survey as none. A smaller one makes the same runs until it's spent, uses all of them, and says that it stopped the survey. A survey that ends in an error keeps to its budget too.
 - A test that breaks after any number of runs gets `:unrepeatable` or the working test's answer, unless a budget stops the survey. No sequence of verdicts leads to a panic.
 - A valid description is accepted, and an invalid one gets the right error.
 - The right assumption is named, apart from the cases above, and a report says it in the right words.
 - A test with one fixed distance has it named within 80 runs of the first failure among 400 fields, and 120 among 10,000.
-- With a known size, a search for one order takes at most 200 runs in all among 400 fields, and 300 among 5,000.
+- With a known size, a search for one order takes at most 200 runs in all among 400 fields, and 300 among 5,000, apart from the rare cases at the end of this page.
 - Narrowing takes few runs, on records of up to 10,000 fields, and tries no layout that's far larger than the one that failed. The second is only tested with no known assumptions.
 
 bench/main.stet measures the package's own work, on records with pins and groups and a test with one assumption:
 
 | Fields | Time to make an arrangement | Test runs to find and explain a failure | Time for that |
 |-:|-:|-:|-:|
-| 20 | 1 µs | 14 to 18 | under 0.1 ms |
-| 1,000 | 25 µs | 19 to 41 | 10 ms |
-| 10,000 | 0.3 ms | 22 to 58 | 2 s |
+| 20 | 1 µs | 15 to 19 | under 0.1 ms |
+| 1,000 | 25 µs | 20 to 42 | 10 ms |
+| 10,000 | 0.3 ms | 23 to 59 | 2 s |
 
 The time to explain a failure grows with the square of the number of fields, or faster, and is about a minute at 40,000. With a known size, an arrangement takes about 0.3 ms among 400 fields, and 20 ms among 10,000, where a survey that finds two assumptions takes 10 s. A budget only limits runs of your test: a survey still makes all `tries` arrangements, to count its `layouts`. That takes under 100 bytes for each, but it keeps every layout that it does run.
 

@@ -1,4 +1,5 @@
 # Reviews
+Each review describes the commit that it names. The three bugs below have since been fixed, as have the test that breaks late and the survey's memory.
 
 ## 2027-01-09, of commit 594b93a
 This second review looked where the one below didn't, and found two more bugs. That one's bug is still there.

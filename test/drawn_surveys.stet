@@ -82,7 +82,7 @@ fn is_as_good(count: Size, draws: Int, least_exact: Int, least_alike: Int) -> Bo
 
 fn main() -> u8 {
   outcomes = [
-    is_as_good(12, 500, 352, 135),
+    is_as_good(12, 500, 353, 134),
     is_as_good(60, 500, 468, 31),
     is_as_good(400, 50, 49, 1),
   ]
