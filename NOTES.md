@@ -10,7 +10,7 @@ None.
 4. The example that's reported really fails my test.
 5. If I undo any one of the example's changes, my test passes, or else that breaks a declared assumption. In a survey, it may break another listed one instead.
 6. With no changes, I get exactly the layout that I described.
-7. Narrowing usually takes few runs of my test, even on a large record. That isn't a limit, and a search never gives up to save runs. With a known size, one order among 4-byte fields takes at most 200 runs in all on 400 fields, and 300 on 5,000, whatever the seed.
+7. Narrowing usually takes few runs of my test, even on a large record. A search never gives up to save runs. But if I've declared just the size, one order among 4-byte fields takes at most 200 runs in all on 400 fields, and 300 on 5,000, whatever the seed.
 8. When I've declared no assumptions, and my test relies on one fixed distance and nothing else, a search or a survey names that distance, or something that holds in just the same arrangements. Pins and groups don't lift that. The right name is worth more runs, so a survey whose budget stops it too soon lists nothing. Otherwise the name is only a best fit.
 9. Gaps that are too wide get me an error, and never a panic. Each counts toward the limit of 2^55 bytes at its width once it's rounded up for alignment.
 10. When a survey says that it's complete, declaring its list makes the same search pass.

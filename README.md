@@ -169,4 +169,4 @@ The time to explain a failure grows with the square of the number of fields, or 
 
 A failure that needs several changes at once takes about that many runs for each of them. A limit that many small changes cross together, such as "these two fields are under 256 bytes apart", usually comes down to one change too. About 1 such search in 100 does worse, most often when two fields have to come close, or many are pinned. It can then take around 1,000 runs and keep more changes, and another seed is likely to do better.
 
-In a large record with a known size and no padding, most fields can only trade places with others of their size. One order still takes about 40 runs among 400 fields, and 50 among 5,000. But if no one move or trade fails your test, narrowing can take hundreds of runs, and keep dozens of changes. That happens in under 1 search in 100, with fields of many sizes, or with so many known orders that the two fields can't pass each other alone.
+In a large record with a known size and no padding, most fields can only trade places with others of their size. One order still takes about 40 runs among 400 fields, and 50 among 5,000. But if no one move or trade fails your test, narrowing can take hundreds of runs, and keep dozens of changes. Under 1 in 100 drawn searches for one assumption took over 200 runs. Those had fields of many sizes, or known orders on a large share of their fields.
