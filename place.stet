@@ -27,7 +27,7 @@ internal spec fn is_legal(catalog: Catalog, placement: Placement) -> Bool {
     }
 }
 
-// Rule 6 of NOTES.md.
+// Rule 5 of NOTES.md.
 internal spec fn is_original(record: Record, placement: Placement) -> Bool {
   placement.size == record.size
     and placement.offsets.size == record.catalog.members.size

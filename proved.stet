@@ -23,7 +23,7 @@ pub data Description {
 
 fn Description.record(self) -> Record { Record(@fields, @pinned, @groups, @size, @known) }
 
-// Rule 6 of NOTES.md. It only goes by the description, and by what the layout answers for a name.
+// Rule 5 of NOTES.md. It only goes by the description, and by what the layout answers for a name.
 // `allows` adds that things are aligned, which leaves just one value in each of these ranges.
 spec fn Description.is_exactly(self, layout: Layout) -> Bool {
   end = end_before(@fields, @fields.size, layout)
@@ -160,7 +160,7 @@ pub fn explore_any_test(
     identical(rearranged(record, finding.changes), finding.example)
   }
 
-  // Rule 5.
+  // Rule 4, of undoing a change.
   claim if succeeds and result is some(finding) and are_within_limit(record, finding.changes) {
     every i in 0..finding.changes.size {
       (rearranged(record, finding.changes.without(i)) fails :breaks(known)
@@ -209,11 +209,11 @@ pub fn survey_any_test(
 ) -> Survey {
   claim if succeeds { result.entries.size <= limit }
 
-  // Rule 13 of NOTES.md.
+  // Rule 10 of NOTES.md.
   claim if succeeds { result.runs == run_test.calls.size }
   claim if succeeds and budget is some(most) { run_test.calls.size <= most }
 
-  // Rule 11.
+  // Rule 4, of a complete survey's examples.
   claim if succeeds and result.is_complete {
     every i, entry in result.entries {
       failing.has(entry.example.placement) and every j, other in result.entries {
@@ -238,7 +238,7 @@ pub fn survey_any_test(
   found
 }
 
-// Rule 10: after a complete survey, the same search finds nothing with its list declared.
+// Rule 9: after a complete survey, the same search finds nothing with its list declared.
 pub fn explore_after_survey(
   record: Record,
   seed: Int,
@@ -274,7 +274,7 @@ pub fn explore_after_survey(
   explore_any_test(declared, seed, tries, max_gap, failing)
 }
 
-// The record in rule 10 is the one that a user gets by adding to the description's list.
+// The record in rule 9 is the one that a user gets by adding to the description's list.
 pub proof fn declaring_is_describing(description: Description, more: List<Assumption>) {
   require description.known.size + more.size <= Size.max_items()
   claim if description.record() returns record

@@ -4,7 +4,7 @@ import ./fieldshuffle { explore, original, rearranged, shuffled }
 import ./record { Field }
 import ./samples { Pick, Sample, Sketch, is_kept, is_lucky, numbers, three_known, touch, words }
 
-// Checks rules 4 and 5 of NOTES.md, as a user could.
+// Checks rule 4 of NOTES.md, as a user could.
 fn expect_minimal(record: Record, finding: Finding, test: fn(Layout) -> Bool) {
   expect finding.assumptions.size == finding.changes.size
   expect not test(finding.example) and rearranged(record, finding.changes) == finding.example

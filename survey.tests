@@ -6,7 +6,7 @@ fn keeps_all(assumptions: [Assumption], layout: Layout) -> Bool {
   assumptions.all(one => is_kept(one, layout))
 }
 
-// Checks rules 4, 5, 10 and 11 of NOTES.md, as a user could. `described` takes more assumptions.
+// Checks rules 4 and 9 of NOTES.md, as a user could. `described` takes more assumptions.
 fn expect_sound(
   found: Survey,
   seed: Int,

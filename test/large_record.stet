@@ -1,4 +1,5 @@
-// Checks rule 7 of NOTES.md on 10,000 fields, which is too many for a test that isn't optimized.
+// Checks rules 6 and 7 of NOTES.md on 10,000 fields, which is too many for a test that isn't
+// optimized.
 
 import ../fieldshuffle { Assumption, Field, Layout, Record, explore }
 
