@@ -44,6 +44,16 @@ test "a change that can't be made is refused" {
   expect rearranged(header(), [:gap_at_end(1 << 55), :gap_at_end(1)]) fails :too_large
 }
 
+test "a refused change is put into words" {
+  (change, message) = each(
+    (Change.gap_before("f0", 4), "f0 is pinned, or in a group with a field that is"),
+    (:gap_before("nope", 4), "no field is called nope"),
+    (:gap_at_end((1 << 55) + 1), "the gaps add up to more than 36028797018963968 bytes"),
+  )
+
+  expect rearranged(words(3, [0]), [change]) fails ChangeError(why) and "{why}" == message
+}
+
 test "a gap may use up the padding of a record whose size is declared, and no more" {
   record = connection([:size(64)])
   expect original(record).offset("crc") == 56

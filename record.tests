@@ -46,6 +46,19 @@ test "constraints that don't fit the original are refused" {
   expect Record(letters(), groups: [["a", "b", "d"]]) fails :interrupts_group("c")
 }
 
+fn refusal(fields: [Field], groups: [List<Str>] = []) -> Text? {
+  _ = Record(fields, groups: groups) catch why { return "{why}" }
+  none
+}
+
+test "a refused description is put into words" {
+  expect refusal([field("a", 4, 4), field("a", 4, 4)]) == "two fields are called a"
+  expect refusal([field("a", 4, 3)]) == "the alignment of a isn't a power of two"
+  expect refusal([field("a", 4, 4, 2)]) == "the offset of a isn't a multiple of its alignment"
+  expect refusal(List.filled_by(3, i => field("f{i}", 4, 4)), [["f0", "f2"]])
+    == "f1 lies inside a group that it doesn't belong to"
+}
+
 const true_of_connection: List<Assumption> = [
   :adjacent("rx", "tx"),
   :distance("id", "crc", 36),

@@ -6,5 +6,7 @@ test "an order that hundreds of edits break together comes down to one move" {
     layout.offset("f10") < layout.offset("f390")
   }) else panic("no arrangement failed")
 
-  expect finding.assumptions == [:order("f10", "f390")] and finding.runs <= 60
+  expect finding.index == 0 and finding.runs == 42
+  expect finding.changes == [:move_after("f10", "f390")]
+  expect finding.assumptions == [:order("f10", "f390")]
 }

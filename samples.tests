@@ -33,6 +33,18 @@ pub fn connection(known: [Assumption] = []) -> Record {
   Record(fields, pinned: ["magic"], known: known)
 }
 
+// The record in README.md's survey, and what its test relies on.
+pub fn packet(known: [Assumption] = []) -> Record {
+  fields = numbers([("magic", 4), ("address", 4), ("port", 2), ("sent", 4), ("received", 4)])
+  Record(fields, pinned: ["magic"], known: known)
+}
+
+pub const of_packet: List<Assumption> = [
+  :order("address", "port"),
+  :adjacent("sent", "received"),
+  :size(20),
+]
+
 // A record of `count` fields of mixed sizes, some of which are pinned or in groups.
 pub fn random_record(
   edit rng: random.Rng,

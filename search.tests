@@ -211,6 +211,19 @@ test "a test that fails on the original is refused" {
   expect explore(words(3), 1, test: _ => false) fails TestError.original_fails
 }
 
+test "a refused test is put into words" {
+  (working, message) = each(
+    (0, "the test fails on the original layout"),
+    (1, "the test both passed and failed on the same layout"),
+  )
+
+  var runs = 0
+  expect explore(words(3, [0]), 1, test: _ => {
+    runs += 1
+    runs <= working
+  }) fails TestError(why) and "{why}" == message
+}
+
 test "a test that fails just once, or never recovers, isn't blamed on a layout" {
   var runs = 0
   turn = each(2..6)

@@ -1,6 +1,6 @@
 import ./fieldshuffle { shuffled }
 import ./record { Field }
-import ./samples { Sample, Sketch, numbers }
+import ./samples { Sample, Sketch, numbers, words }
 
 const names: List<Text> = ["a", "b", "c", "d"]
 
@@ -35,6 +35,15 @@ test "nor do they for a record with pins and groups" {
     "pin@4 low@8 high@10 c@16 b@24 a@42 (64 bytes)",
     "pin@4 low@14 high@16 b@24 c@44 a@46 (48 bytes)",
     "pin@4 low@16 high@18 b@24 c@32 a@47 (48 bytes)",
+  ]
+}
+
+test "nor do they for a record with known assumptions" {
+  record = words(6, known: [:size(24), :order("f1", "f4")])
+  expect List.filled_by(3, index => "{shuffled(record, 7, index)}") == [
+    "f1@0 f3@4 f0@8 f2@12 f5@16 f4@20 (24 bytes)",
+    "f5@0 f3@4 f1@8 f0@12 f4@16 f2@20 (24 bytes)",
+    "f3@0 f1@4 f2@8 f5@12 f4@16 f0@20 (24 bytes)",
   ]
 }
 

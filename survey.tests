@@ -1,6 +1,8 @@
 import random
 import ./fieldshuffle { explore, original, rearranged, survey }
-import ./samples { Pick, Sample, Sketch, connection, is_kept, is_lucky, numbers, touch, words }
+import ./samples {
+  Pick, Sample, Sketch, connection, is_kept, is_lucky, of_packet, packet, touch, words,
+}
 
 fn keeps_all(assumptions: [Assumption], layout: Layout) -> Bool {
   assumptions.all(one => is_kept(one, layout))
@@ -114,9 +116,36 @@ test "distances that overlap aren't tied to each other, or to a bystander" {
 }
 
 test "in a small record with no room to spare, offsets don't stand in for two neighbors" {
-  fields = numbers([("magic", 4), ("address", 4), ("port", 2), ("sent", 4), ("received", 4)])
-  planted: List<Assumption> = [:order("address", "port"), :adjacent("sent", "received"), :size(20)]
-  expect_exact(planted, [], known => Record(fields, ["magic"], known: known))
+  expect_exact(of_packet, [], known => packet(known))
+}
+
+test "the survey in README.md prints what's shown there" {
+  found = survey(packet(), 1, test: layout => keeps_all(of_packet, layout))
+  expect found.is_complete and found.assumptions() == of_packet
+  expect "{found}" == """
+    - address comes before port, which is broken by: port moves before address
+    - received directly follows sent, which is broken by: sent moves before port
+    - the record's size is 20 bytes, which is broken by: a gap of 4 bytes at the end
+    Complete after 105 runs. With this list declared, a search passes on 6 different layouts.
+    """
+}
+
+test "a lower limit cuts README.md's survey short, and no budget is blamed" {
+  (limit, listed, runs, layouts) =
+    each((2, [of_packet[0], of_packet[2]].list(), 113, 21), (1, [of_packet[2]].list(), 109, 37))
+
+  found = survey(packet(), 1, limit: limit, test: layout => keeps_all(of_packet, layout))
+  expect found.assumptions() == listed and found.runs == runs and found.layouts == layouts
+  expect not found.is_complete and not found.is_stopped_by_budget
+}
+
+test "a record with no fields can still be surveyed, for its size" {
+  clean = survey(words(0), 1, test: _ => true)
+  expect clean == Survey { entries: [], is_complete: true, layouts: 17, runs: 17 }
+
+  sized = survey(words(0), 1, test: layout => layout.size() == 0)
+  expect sized.is_complete and sized.assumptions() == [:size(0)]
+  expect sized.runs == 13 and sized.layouts == 1
 }
 
 test "a test that always passes gets an empty list, which is complete" {
@@ -340,6 +369,22 @@ test "a survey that its budget stops lists what it has found" {
     known => words(30, known: known),
     layout => keeps_all(planted, layout),
   )
+}
+
+test "with a budget of 60, the survey in README.md prints what's shown there" {
+  found = budgeted(packet(), 1, budget: 60, test: layout => keeps_all(of_packet, layout))
+  expect found.is_stopped_by_budget and found.assumptions() == [of_packet[0], of_packet[2]]
+  expect "{found}".lines() == [
+    "- address comes before port, which is broken by: port moves before address",
+    "- the record's size is 20 bytes, which is broken by: a gap of 4 bytes at the end",
+    "Incomplete after 60 runs, because its budget ran out. "
+      + "With this list declared, a search has 21 different layouts to try.",
+  ]
+}
+
+test "a budget that's one run short gives all of README.md's list, but as incomplete" {
+  found = budgeted(packet(), 1, budget: 104, test: layout => keeps_all(of_packet, layout))
+  expect found.is_stopped_by_budget and found.assumptions() == of_packet and found.layouts == 6
 }
 
 // The layouts that a survey runs its test on, in order.
