@@ -19,6 +19,11 @@ internal type Inquiry {
   internal readonly max_gap: GapLimit,
   internal readonly budget: Int?,
   internal readonly runs: Int = 0,
+  evidence: Evidence = Evidence {},
+}
+
+// What the searches have shown so far.
+type Evidence {
   verdicts: Map<Placement, Bool> = Map(),
   // The failures that have been narrowed down. None of them needs mending.
   examples: List<List<Edit>> = [],
@@ -71,36 +76,46 @@ internal spec fn Inquiry.has_counted(self, earlier: Inquiry) -> Bool {
     and if @budget is some(most) and earlier.runs <= most { @runs <= most }
 }
 
-fn Inquiry.runs_left(self) -> Int? { (try @budget) - @runs }
+// Gives `work` new trials, with these facts declared and what's left of the budget. Whether it
+// finishes or runs out of runs, those that it got are counted, and their verdicts are kept.
+inline fn Inquiry.with_trials<R: Owned, E>(
+  edit self,
+  facts: [Fact],
+  work: fn(edit Evidence, edit Trials) -> R fails E | OutOfRuns,
+) -> R fails E | TestError | OutOfRuns {
+  record = assuming(@record, facts)
+  var trials = Trials(record, @budget.map(most => most - @runs))
+  answer = work(edit @evidence, edit trials) catch OutOfRuns(_) {
+    @absorb(trials)
+    fail OutOfRuns {}
+  }
+
+  @absorb(trials)
+  answer
+}
 
 fn Inquiry.absorb(edit self, trials: Trials) fails TestError {
   claim @runs == old @runs + trials.runs
 
   @runs += trials.runs
   for placement, passed in trials.verdicts {
-    if @verdicts.get_or_insert(placement, passed) != passed { fail :unrepeatable }
+    if @evidence.verdicts.get_or_insert(placement, passed) != passed { fail :unrepeatable }
   }
-}
-
-// Ends a search that has run out of runs. Those that it did get still count, as do their verdicts.
-fn Inquiry.cut_short(edit self, trials: Trials) -> never fails TestError | OutOfRuns {
-  claim @runs == old @runs + trials.runs
-
-  @absorb(trials)
-  fail OutOfRuns {}
 }
 
 // The shortest example so far that none of these facts accounts for.
 internal fn Inquiry.example_keeping(self, facts: [Fact]) -> List<Edit>? {
-  @examples.filter(edits => @all_hold(facts, place(@record, edits))).min_by(edits => edits.size)
+  @evidence.examples
+    .filter(edits => @all_hold(facts, place(@record, edits)))
+    .min_by(edits => edits.size)
 }
 
 // The examples that need no more runs to be listed beside these facts. One that was narrowed with
 // other facts declared may have edits that only kept those.
 internal fn Inquiry.minimal_examples(self, facts: [Fact]) -> List<List<Edit>> {
-  @examples.filter(example => {
+  @evidence.examples.filter(example => {
     undoings(@record, example).all(fewer => {
-      @undone.has(fewer) or not @all_hold(facts, place(@record, fewer))
+      @evidence.undone.has(fewer) or not @all_hold(facts, place(@record, fewer))
     })
   })
 }
@@ -129,25 +144,39 @@ internal fn Inquiry.failure_keeping<E>(
   }
 
   if @example_keeping(facts) is some(example) { return example }
-  record = assuming(@record, facts)
-  var trials = Trials(record, @runs_left())
-  if not (trials.passes([], test) catch OutOfRuns(_) { @cut_short(trials) }) {
-    @absorb(trials)  // If the original has passed before, this fails first.
-    fail TestError.original_fails
+  (seed, tries, max_gap) = (@seed, @tries, @max_gap)
+  failure = @with_trials(facts, (edit _, edit trials) => {
+    first_failure(edit trials, seed, tries, max_gap, test)
+  })
+
+  // If the original has passed before, `with_trials` has already failed as unrepeatable.
+  if failure is some([]) { fail TestError.original_fails }
+  failure
+}
+
+// Returns the edits of the first layout of a search that fails. The original has no edits.
+fn first_failure<E>(
+  edit trials: Trials,
+  seed: Int,
+  tries: Int,
+  max_gap: GapLimit,
+  test: fn(Layout) -> Bool fails E,
+) -> List<Edit>? fails E | OutOfRuns {
+  claim trials.has_counted(old trials) except [test]
+  claim if succeeds and result is none and (old trials).agrees_with(test) {
+    passes_search(test, trials.record, seed, tries, max_gap)
   }
 
-  for index in 0..@tries {
-    invariant trials.agrees_with(test) and passes_search(test, record, @seed, index, @max_gap)
-    invariant run_test.calls.size == trials.runs and @runs == old @runs
-
-    edits = shuffled_edits(record, @seed, index, @max_gap)
-    if not (trials.passes(edits, test) catch OutOfRuns(_) { @cut_short(trials) }) {
-      @absorb(trials)
-      return edits
+  if not trials.passes([], test) { return List<Edit>() }
+  for index in 0..tries {
+    invariant if (old trials).agrees_with(test) {
+      trials.agrees_with(test) and passes_search(test, trials.record, seed, index, max_gap)
     }
+
+    edits = shuffled_edits(trials.record, seed, index, max_gap)
+    if not trials.passes(edits, test) { return edits }
   }
 
-  @absorb(trials)
   none
 }
 
@@ -163,11 +192,9 @@ internal fn Inquiry.shrink<E>(
     assuming(@record, facts) returns _ and gives(test, assuming(@record, facts), result, false)
   }
 
-  record = assuming(@record, facts)
-  var trials = Trials(record, @runs_left())
-  example = @narrow_in(edit trials, failure, test) catch OutOfRuns(_) { @cut_short(trials) }
-  @absorb(trials)
-  example
+  @with_trials(facts, (edit evidence, edit trials) => {
+    evidence.add_example(edit trials, failure, test)
+  })
 }
 
 // Given edits that fail with these facts declared, returns the likeliest fact that's missing.
@@ -179,15 +206,17 @@ internal fn Inquiry.explain<E>(
 ) -> Fact fails E | TestError | OutOfRuns {
   claim if succeeds or fails OutOfRuns(_) { @has_counted(old self) } except [test]
 
-  record = assuming(@record, facts)
-  var trials = Trials(record, @runs_left())
-  example = @narrow_in(edit trials, failure, test) catch OutOfRuns(_) { @cut_short(trials) }
-  guess = blame(edit trials, example, test)[0] catch OutOfRuns(_) { @cut_short(trials) }
-  @absorb(trials)
+  // Blaming goes by the verdicts that narrowing got, so they share their trials.
+  (example, guess) = @with_trials(facts, (edit evidence, edit trials) => {
+    narrowed = evidence.add_example(edit trials, failure, test)
+    (copy narrowed, blame(edit trials, narrowed, test)[0])
+  })
+
   if @clears(guess) { @likeliest(example, facts) else guess } else { guess }
 }
 
-fn Inquiry.narrow_in<E>(
+// Narrows a failure down within these trials, and keeps it as an example.
+fn Evidence.add_example<E>(
   edit self,
   edit trials: Trials,
   failure: [Edit],
@@ -195,7 +224,6 @@ fn Inquiry.narrow_in<E>(
 ) -> List<Edit> fails E | TestError | OutOfRuns {
   from constants
   claim trials.has_counted(old trials) except [test]
-  claim @runs == old @runs
   claim if succeeds { gives(test, trials.record, result, false) }
 
   if trials.passes(failure, test) { fail TestError.unrepeatable }
@@ -208,7 +236,7 @@ fn Inquiry.narrow_in<E>(
   }
 
   // These trials don't know what passed in earlier searches, so they may even end at the original.
-  if @verdicts.get(place(@record, example)) == true { fail TestError.unrepeatable }
+  if @verdicts.get(place(trials.record, example)) == true { fail TestError.unrepeatable }
   if not repeats(edit trials, example, test) { fail TestError.unrepeatable }
   @examples.push_unique(example)
   @undone.extend(undoings(trials.record, example))
@@ -221,23 +249,21 @@ internal fn Inquiry.recheck_original<E>(edit self, test: fn(Layout) -> Bool fail
     fails E | TestError | OutOfRuns {
   claim if succeeds or fails OutOfRuns(_) { @has_counted(old self) } except [test]
 
-  if @examples.is_empty() { return }
-  var trials = Trials(@record, @runs_left())
-  passed = trials.run([], test) catch OutOfRuns(_) { @cut_short(trials) }
-  @absorb(trials)
+  if @evidence.examples.is_empty() { return }
+  passed = @with_trials([], (edit _, edit trials) => trials.run([], test))
   if not passed { fail TestError.unrepeatable }
 }
 
 // Whether the test has passed without this fact, in any of the searches.
 fn Inquiry.clears(self, fact: Fact) -> Bool {
-  @verdicts.any((placement, passed) => passed and not fact.holds(@record, placement))
+  @evidence.verdicts.any((placement, passed) => passed and not fact.holds(@record, placement))
 }
 
 // Of the facts that an example breaks and nothing clears, the one that accounts for the most
 // failures that `others` don't.
 fn Inquiry.likeliest(self, example: [Edit], others: [Fact]) -> Fact? {
   placement = place(@record, example)
-  unexplained = @verdicts.filter_map((seen, passed) => {
+  unexplained = @evidence.verdicts.filter_map((seen, passed) => {
     if not passed and @all_hold(others, seen) { copy seen } else { none }
   })
 
@@ -263,17 +289,15 @@ internal fn Inquiry.can_do_without<E>(
   claim if succeeds or fails OutOfRuns(_) { @has_counted(old self) } except [test]
 
   if @clears(fact) { return false }
-  record = assuming(@record, others)
-  var trials = Trials(record, @runs_left())
-  for index in 0..8 * max_runs {
-    invariant run_test.calls.size == trials.runs and @runs == old @runs
+  (seed, max_gap) = (@seed, @max_gap)
+  @with_trials(others, (edit _, edit trials) => {
+    record = trials.record
+    for index in 0..8 * max_runs {
+      edits = shuffled_edits(record, seed, index, max_gap)
+      if fact.holds(record, arrange(record, edits)) { continue }
+      if trials.passes(edits, test) or trials.runs >= max_runs { break }
+    }
+  })
 
-    edits = shuffled_edits(record, @seed, index, @max_gap)
-    if fact.holds(record, arrange(record, edits)) { continue }
-    passed = trials.passes(edits, test) catch OutOfRuns(_) { @cut_short(trials) }
-    if passed or trials.runs >= max_runs { break }
-  }
-
-  @absorb(trials)
   @clears(fact)
 }
