@@ -97,19 +97,39 @@ internal fn take_survey<E>(
   }
 
   var inquiry = Inquiry(record, seed, tries, max_gap, budget), facts = List<Fact>()
-  {
-    if complete_list(edit inquiry, edit facts, limit, test) is some(entries) {
-      inquiry.recheck_original(test)
-      return conclude(inquiry, entries, is_complete: true)
+  (ending, entries) = {
+    listing = if complete_list(edit inquiry, edit facts, limit, test) is some(whole) {
+      (Ending.complete, whole)
+    } else {
+      (Ending.gave_up, partial_list(edit inquiry, facts, limit, test))
     }
 
-    entries = partial_list(edit inquiry, facts, limit, test)
     inquiry.recheck_original(test)
-    conclude(inquiry, entries, is_complete: false)
+    listing
   } catch OutOfRuns(_) {
-    entries = list_so_far(inquiry, facts, limit)
-    Survey { ..conclude(inquiry, entries, is_complete: false), is_stopped_by_budget: true }
+    (Ending.out_of_runs, list_so_far(inquiry, facts, limit))
   }
+
+  layouts = count_layouts(inquiry, entries)
+  Survey {
+    entries,
+    is_complete: ending == :complete,
+    is_stopped_by_budget: ending == :out_of_runs,
+    layouts,
+    runs: inquiry.runs,
+  }
+}
+
+// A survey gives up on a complete list if that outgrows its limit, or doesn't settle.
+type Ending = complete | gave_up | out_of_runs
+
+// How many different layouts a search has to try, once these entries are declared.
+fn count_layouts(inquiry: Inquiry, entries: [Entry]) -> Int {
+  record = inquiry.record.declaring(entries.map(entry => entry.assumption))
+  count_different(inquiry.tries, digest_of, turn => {
+    if turn == 0 { return place(record, []) }
+    arrange(record, shuffled_edits(record, inquiry.seed, turn - 1, inquiry.max_gap))
+  })
 }
 
 // Works on `facts` until they're all that the test relies on, and returns their entries. Returns
@@ -165,18 +185,7 @@ fn complete_list<E>(
   none
 }
 
-fn conclude(inquiry: Inquiry, take entries: List<Entry>, is_complete: Bool) -> Survey {
-  record = inquiry.record.declaring(entries.map(entry => entry.assumption))
-  layouts = count_different(inquiry.tries, digest_of, turn => {
-    if turn == 0 { return place(record, []) }
-    arrange(record, shuffled_edits(record, inquiry.seed, turn - 1, inquiry.max_gap))
-  })
-
-  Survey { entries, is_complete, layouts, runs: inquiry.runs }
-}
-
-// Lists up to `limit` facts, the likely ones if it can. Each example is narrowed with just those
-// that were picked before it declared, so it stays minimal wherever the list is cut off.
+// Lists up to `limit` facts, the likely ones if it can, and narrows an example for each.
 fn partial_list<E>(
   edit inquiry: Inquiry,
   likely: [Fact],
@@ -188,44 +197,48 @@ fn partial_list<E>(
   claim if succeeds { result.size <= limit }
 
   record = inquiry.record
-  var facts = List<Fact>(), picks = List<(Fact, List<Edit>)>()
-  while picks.size < limit and inquiry.example_keeping(facts) is some(failure) {
-    example = inquiry.shrink(facts, failure, test)
+  pick_entries(record, limit, picked => {
+    example = inquiry.shrink(picked, try inquiry.example_keeping(picked), test)
     placement = place(record, example)
     fact = likely.first_where(one => not one.holds(record, placement))
-      else inquiry.explain(facts, example, test)
-    facts.push(fact)
-    picks.push((fact, example))
-  }
-
-  sorted_entries(record, picks)
+      else inquiry.explain(picked, example, test)
+    (fact, example)
+  })
 }
 
-// Lists up to `limit` of the likely facts, without running the test. As in `partial_list`, each
-// example is minimal given just the facts that were picked before it.
+// Lists up to `limit` of the likely facts, without running the test.
 fn list_so_far(inquiry: Inquiry, likely: [Fact], limit: Int) -> List<Entry> {
   proved require limit >= 0
   claim result.size <= limit
 
   record = inquiry.record
-  var facts = List<Fact>(), picks = List<(Fact, List<Edit>)>()
-  while picks.size < limit {
-    choices = inquiry.minimal_examples(facts).filter_map(example => {
+  pick_entries(record, limit, picked => {
+    choices = inquiry.minimal_examples(picked).filter_map(example => {
       placement = place(record, example)
       broken = likely.filter(fact => not fact.holds(record, placement))
-      (broken.size, try broken.first_where(fact => not facts.has(fact)), copy example)
+      (broken.size, try broken.first_where(fact => not picked.has(fact)), copy example)
     })
 
     // The fewer facts an example breaks, the surer it is that it fails because of this one.
-    (_, fact, example) = choices.min_by(((count, _, edits)) => (count, edits.size)) else break
+    (_, fact, example) = try choices.min_by(((count, _, edits)) => (count, edits.size))
+    (fact, example)
+  })
+}
+
+// Makes an incomplete list, of up to `limit` entries. `next` is given the facts picked so far, and
+// returns another, with an example that's minimal given just those. So each example stays minimal
+// wherever the list is cut off.
+inline fn pick_entries<E>(
+  record: Record,
+  limit: Int,
+  next: fn([Fact]) -> (Fact, List<Edit>)? fails E,
+) -> List<Entry> fails E {
+  var facts = List<Fact>(), picks = List<(Fact, List<Edit>)>()
+  while picks.size < limit and next(facts) is some((fact, example)) {
     facts.push(fact)
     picks.push((fact, example))
   }
 
-  sorted_entries(record, picks)
-}
-
-fn sorted_entries(record: Record, take picks: List<(Fact, List<Edit>)>) -> List<Entry> {
   picks.sort_by(((fact, _)) => fact.sort_key())
   picks.map(((fact, example)) => to_entry(record, fact.named(record), example))
 }
