@@ -157,11 +157,8 @@ fn complete_list<E>(
   }
 
   record = inquiry.record
-
-  // The working list may outgrow the limit, since some of its guesses will be dropped. A test that
-  // fits no list could have it add and drop them for ages, so the rounds are limited too.
   var checked = Set<List<Fact>>(), rounds = 0, longest = 0
-  while facts.size / 2 - 4 <= limit and rounds <= 4 * longest + 8 {
+  while may_yet_fit(facts, limit) and may_yet_settle(rounds, longest) {
     (rounds, longest) = (rounds + 1, max(longest, facts.size))
     if inquiry.failure_keeping(facts, test) is some(failure) {
       facts = tidy(record, facts + [inquiry.explain(facts, failure, test)])
@@ -184,6 +181,17 @@ fn complete_list<E>(
 
   none
 }
+
+// Some of a working list's guesses will be dropped, so it may grow to twice the limit, and 9 more,
+// which leaves room under a low limit too. This halves the list's size, because the limit may be
+// the largest Int, and doubling that would overflow.
+fn may_yet_fit(facts: [Fact], limit: Int) -> Bool { facts.size / 2 - 4 <= limit }
+
+// A test that fits no list could have facts added and dropped for ages, so the rounds are limited.
+// A round adds a fact, weakens the list or drops a fact, so one wrong guess takes a few to put
+// right. This allows 4 for each fact of the longest list so far, and 8 more for a short one. Those
+// are allowances, and aren't derived from anything, but they decide which surveys are complete.
+fn may_yet_settle(rounds: Int, longest: Int) -> Bool { rounds <= 4 * longest + 8 }
 
 // Lists up to `limit` facts, the likely ones if it can, and narrows an example for each.
 fn partial_list<E>(
@@ -243,8 +251,15 @@ inline fn pick_entries<E>(
   picks.map(((fact, example)) => to_entry(record, fact.named(record), example))
 }
 
-// A list isn't enough if some example keeps all of it, though its own search missed that.
-type Outcome = justified(List<Entry>) | needless(Size) | not_enough
+// What comes of looking for an example for each of a list's facts.
+type Outcome =
+  // Each fact has one, and these are the list's entries.
+  | justified(List<Entry>)
+  // The search passes without the fact at this position, so that can go.
+  | needless(Size)
+  // An example keeps the whole list, though the list's own search missed it. The inquiry remembers
+  // that example, so the next round starts by explaining it.
+  | not_enough
 
 spec fn are_justified<E>(
   test: fn(Layout) -> Bool fails E,
