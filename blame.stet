@@ -5,9 +5,10 @@ import ./assumption { Fact, each_fact }
 import ./isolate { sole_cause }
 import ./layout { Layout }
 import ./mend { are_allowed, arrange }
-import ./narrow { without }
 import ./place { Edit, gap_at, place, takes_gap }
+import ./prune { without }
 import ./record { Record }
+import ./shuffle { GapLimit, shuffled_edits }
 import ./simplify { as_gaps, push_along }
 import ./trials { OutOfRuns, Trials }
 
@@ -21,6 +22,22 @@ internal fn blame<E>(
 
   gather_evidence(edit trials, edits, test)
   choose(edit trials, likeliest(trials, edits), test)
+}
+
+// Known assumptions blunt the probes that blaming relies on, so this tries a few more arrangements.
+internal fn clear_suspects<E>(
+  edit trials: Trials,
+  seed: Int,
+  max_gap: GapLimit,
+  test: fn(Layout) -> Bool fails E,
+) fails E | OutOfRuns {
+  claim trials.has_counted(old trials) except [test]
+
+  record = trials.record
+  if record.known.is_empty() { return }
+  for index in -8..0 {
+    trials.try_clearing(shuffled_edits(record, seed, index, max_gap), test)
+  }
 }
 
 // One edit breaks many facts at once. A few more runs clear most of them.

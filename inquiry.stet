@@ -5,10 +5,11 @@ import ./assumption { Assumption, Fact, each_fact }
 import ./blame { blame }
 import ./layout { Layout }
 import ./mend { are_allowed, arrange }
-import ./narrow as narrowing { prune_mended, without }
+import ./narrow { narrow, repeats }
 import ./place { Edit, Placement, place }
+import ./prune { prune_mended, without }
 import ./record { Record }
-import ./search { TestError, narrow, repeats }
+import ./search { TestError }
 import ./shuffle { GapLimit, shuffled_edits }
 import ./trials { OutOfRuns, Trials, gives, run_test }
 

@@ -1,185 +1,24 @@
-// Drops the edits that a failure doesn't need, and merges those that only add up.
+// Narrows a failure down to a few edits, of which none can go. Each step has its own module.
 
-import ./change { max_gaps }
+import ./bisect { bisect }
 import ./layout { Layout }
-import ./mend { are_allowed, mended }
-import ./place { Edit, are_sound, gap_at, place }
+import ./mend { are_allowed, arrange }
+import ./place { Edit, are_sound }
+import ./prune { is_needed, must_stay, prune, prune_mended, without }
 import ./record { Record }
+import ./retrace { retrace }
+import ./simplify { as_gaps, condense, simplify }
 import ./trials { OutOfRuns, Trials, gives }
 
-internal fn without(edits: [Edit], index: Int) -> List<Edit> {
-  claim result == edits.without(index)
-
-  edits[..index] + edits[index + 1..]
-}
-
-// Given that `kept` passes, but fails after all of `edits`, returns how many of them it takes. The
-// last of those is a culprit, since the test passes without it.
-internal fn failing_prefix<E>(
-  edit trials: Trials,
-  edits: [Edit],
-  kept: [Edit],
-  test: fn(Layout) -> Bool fails E,
-) -> Size fails E | OutOfRuns {
-  proved require trials.verdict(edits + kept) == false
-  claim trials.has_counted(old trials) except [test]
-  claim trials.extends(old trials)
-  claim if succeeds and (old trials).agrees_with(test) { trials.agrees_with(test) }
-  claim if succeeds {
-    min(1, edits.size) <= result <= edits.size and trials.verdict(edits[..result] + kept) == false
-  }
-
-  var passing = 0, failing = edits.size
-  while failing - passing > 1 {
-    invariant trials.extends(old trials)
-      and 0 <= passing
-      and min(1, edits.size) <= failing <= edits.size
-
-    // A longer prefix may pass again, so the search only relies on one that was seen to fail.
-    invariant trials.verdict(edits[..failing] + kept) == false
-
-    middle = (passing + failing) / 2
-    if trials.passes(edits[..middle] + kept, test) { passing = middle } else { failing = middle }
-  }
-
-  failing
-}
-
-// Given edits that fail, returns some that still do. Finding k culprits among n edits takes about
-// k * log2(n) runs.
-internal fn bisect<E>(
+// Given edits that fail, returns ones that still fail, but pass if any one of them is undone.
+internal fn narrow<E>(
   edit trials: Trials,
   edits: [Edit],
   test: fn(Layout) -> Bool fails E,
 ) -> List<Edit> fails E | OutOfRuns {
   proved require trials.verdict(edits) == false
   claim trials.has_counted(old trials) except [test]
-  claim trials.extends(old trials)
-  claim if succeeds and (old trials).agrees_with(test) { trials.agrees_with(test) }
-  claim if succeeds { trials.verdict(result) == false }
-  claim if succeeds and are_sound(trials.record, edits) { are_sound(trials.record, result) }
-
-  // Each pair of edits may be traded for a gap this wide, and those mustn't add up to an overflow.
-  width = min(place(trials.record, edits).size, max_gaps / (edits.size + 1))
-  var needed = List<Edit>(), left = edits.size
-  while left > 0 and trials.passes(needed, test) {
-    invariant trials.extends(old trials) and 0 <= left <= edits.size
-    invariant trials.verdict(edits[..left] + needed) == false
-    invariant if (old trials).agrees_with(test) { trials.agrees_with(test) }
-    invariant if are_sound(trials.record, edits) { are_sound(trials.record, needed) }
-
-    left = failing_prefix(edit trials, edits[..left], needed, test) - 1
-    prove edits[..left + 1] + needed == edits[..left] + ([edits[left]] + needed)
-    needed = [edits[left]] + needed
-    needed = merge_culprits(edit trials, edits[..left], needed, width, test)
-  }
-
-  needed
-}
-
-// Given that `needed` fails after `rest`, looks for one edit that can replace its first two.
-// Without this, each of the small edits that cross a limit together would have to be found, and
-// reported.
-fn merge_culprits<E>(
-  edit trials: Trials,
-  rest: [Edit],
-  needed: [Edit],
-  width: Int,
-  test: fn(Layout) -> Bool fails E,
-) -> List<Edit> fails E | OutOfRuns {
-  proved require trials.verdict(rest + needed) == false
-  claim trials.has_counted(old trials) except [test]
-  claim trials.extends(old trials)
-  claim if succeeds and (old trials).agrees_with(test) { trials.agrees_with(test) }
-  claim if succeeds { trials.verdict(rest + result) == false }
-  claim if succeeds and are_sound(trials.record, needed) { are_sound(trials.record, result) }
-
-  if needed.size < 2 { return needed }
-  for single in stand_ins(trials.record, needed[..2], width) {
-    merged = [single] + needed[2..]
-    if not trials.passes(rest + merged, test) { return merged }
-  }
-
-  needed
-}
-
-// Edits that may do alone what these culprits do, in a failing layout of `width` bytes.
-internal fn stand_ins(record: Record, culprits: [Edit], width: Int) -> List<Edit> {
-  claim if are_sound(record, culprits) { are_sound(record, result) }
-
-  culprit = culprits.first() else return []
-  var singles: List<Edit> = [culprit]
-
-  // Two blocks can pass each other by meeting halfway, or one can go the whole way.
-  if culprit is :move(block, slot) {
-    singles.push(:move(block, if slot > block { record.blocks.size } else { 0 }))
-  }
-
-  // Many small gaps can push the size or a field over a limit, and so can one wide gap.
-  singles.push(gap_at(record, record.blocks.size, width))
-  if record.blocks.find_where(block => not block.is_pinned) is some(first_free) {
-    singles.push(gap_at(record, first_free, width))
-  }
-
-  // If the limit is on the distance between two fields, that gap has to be between them.
-  if culprit is :gap(slot, _) { singles.push(gap_at(record, slot, width)) }
-
-  // A wide gap can carry a field right past where it fails. This one grows with each merge instead.
-  if culprits is [:gap(slot, bytes), :gap(_, more)] {
-    singles.push(gap_at(record, slot, min(2 * (bytes + more), width)))
-  }
-
-  singles
-}
-
-// Given edits that fail, drops one at a time until none can go. Edits can cancel each other out, so
-// dropping one may free another that had been needed, and they all have to be tried again.
-internal fn prune<E>(
-  edit trials: Trials,
-  take edits: List<Edit>,
-  test: fn(Layout) -> Bool fails E,
-) -> List<Edit> fails E | OutOfRuns {
-  proved require trials.verdict(edits) == false
-  claim trials.has_counted(old trials) except [test]
-  claim trials.extends(old trials)
-  claim if succeeds and (old trials).agrees_with(test) { trials.agrees_with(test) }
-  claim if succeeds { trials.verdict(result) == false }
-  claim if succeeds and are_sound(trials.record, edits) { are_sound(trials.record, result) }
-  claim if succeeds {
-    every i in 0..result.size { trials.verdict(without(result, i)) == true }
-  }
-
-  var kept = edits, index = 0
-  while index < kept.size {
-    decreases (kept.size, kept.size - index)
-    invariant trials.extends(old trials)
-      and 0 <= index <= kept.size
-      and trials.verdict(kept) == false
-    invariant every i in 0..index { trials.verdict(without(kept, i)) == true }
-
-    fewer = without(kept, index)
-    if trials.passes(fewer, test) {
-      index += 1
-    } else {
-      kept = fewer
-      index = 0
-    }
-  }
-
-  kept
-}
-
-// Given edits that fail once they're mended, returns allowed ones that fail too. Mending brings in
-// edits of its own, so this drops any that neither the failure nor a known assumption needs.
-internal fn prune_mended<E>(
-  edit trials: Trials,
-  edits: [Edit],
-  test: fn(Layout) -> Bool fails E,
-) -> List<Edit> fails E | OutOfRuns {
-  proved require trials.verdict(edits) == false
-  claim trials.has_counted(old trials) except [test]
-  claim trials.extends(old trials)
-  claim if succeeds and (old trials).agrees_with(test) { trials.agrees_with(test) }
+  claim if succeeds and (old trials).agrees_with(test) { is_minimal(test, trials.record, result) }
   claim if succeeds {
     trials.verdict(result) == false and are_allowed(trials.record, result)
   }
@@ -189,45 +28,44 @@ internal fn prune_mended<E>(
     every i in 0..result.size { must_stay(trials, result, i) }
   }
 
-  claim if succeeds and (old trials).agrees_with(test) {
-    every i in 0..result.size { is_needed(test, trials.record, result, i) }
-  }
+  // If the failure doesn't need the new order, undo all of the moves at once.
+  gaps = as_gaps(trials.record, arrange(trials.record, edits))
+  var narrowed = if trials.passes(gaps, test) { copy edits } else { gaps }
 
-  var kept = mended(trials.record, edits), index = 0
-  while index < kept.size {
-    invariant trials.extends(old trials) and 0 <= index <= kept.size
-    invariant trials.verdict(kept) == false and are_allowed(trials.record, kept)
-    invariant every i in 0..index { must_stay(trials, kept, i) }
-    invariant if (old trials).agrees_with(test) {
-      trials.agrees_with(test) and every i in 0..index { is_needed(test, trials.record, kept, i) }
-    }
-
-    fewer = mended(trials.record, without(kept, index))
-    if fewer.size >= kept.size or trials.passes(fewer, test) {
-      index += 1
-    } else {
-      kept = fewer
-      index = 0
-    }
-  }
-
-  kept
+  narrowed = condense(edit trials, narrowed, test)
+  narrowed = retrace(edit trials, narrowed, test)
+  narrowed = bisect(edit trials, narrowed, test)
+  narrowed = prune(edit trials, narrowed, test)
+  narrowed = simplify(edit trials, narrowed, test)
+  narrowed = prune(edit trials, narrowed, test)
+  prune_mended(edit trials, narrowed, test)
 }
 
-// Without this edit, the rest break a known assumption, or have been seen to pass.
-internal spec fn must_stay(trials: Trials, edits: [Edit], i: Int) -> Bool {
-  are_allowed(trials.record, without(edits, i)) returns _
-    and (not are_allowed(trials.record, without(edits, i))
-      or trials.verdict(without(edits, i)) == true)
+// Runs the example and each undoing afresh, since a flaky test may have led the narrowing astray.
+internal fn repeats<E>(edit trials: Trials, edits: [Edit], test: fn(Layout) -> Bool fails E) -> Bool
+    fails E | OutOfRuns {
+  claim trials.has_counted(old trials) except [test]
+  claim trials.extends(old trials)
+  claim if succeeds { result == is_minimal(test, trials.record, edits) }
+
+  if trials.run(edits, test) { return false }
+  for index in 0..edits.size {
+    invariant trials.extends(old trials)
+      and every i in 0..index { is_needed(test, trials.record, edits, i) }
+
+    fewer = without(edits, index)
+    if are_allowed(trials.record, fewer) and not trials.run(fewer, test) { return false }
+  }
+
+  true
 }
 
-// The same, of the test itself.
-internal spec fn is_needed<E>(
+// The test fails with these edits, and passes if any one of them is undone, where that's allowed.
+internal spec fn is_minimal<E>(
   test: fn(Layout) -> Bool fails E,
   record: Record,
   edits: [Edit],
-  i: Int,
 ) -> Bool {
-  are_allowed(record, edits.without(i)) returns _
-    and (not are_allowed(record, edits.without(i)) or gives(test, record, edits.without(i), true))
+  gives(test, record, edits, false)
+    and every i in 0..edits.size { is_needed(test, record, edits, i) }
 }

@@ -1,16 +1,14 @@
 // Looks for an arrangement that fails a test, and narrows it down.
 
 import ./assumption { Assumption }
-import ./blame { blame }
-import ./change { Change, are_within_limit, stand_for, to_changes, to_edits }
+import ./blame { blame, clear_suspects }
+import ./change { Change, stand_for, to_changes }
 import ./layout { Layout }
-import ./mend { are_allowed, arrange }
-import ./narrow { bisect, is_needed, must_stay, prune, prune_mended, without }
-import ./place { Edit, are_sound }
+import ./mend { are_allowed }
+import ./narrow { is_minimal, narrow, repeats }
+import ./place { Edit }
 import ./record { Record }
-import ./retrace { retrace }
 import ./shuffle { GapLimit, shuffled_edits }
-import ./simplify { as_gaps, condense, simplify }
 import ./trials { OutOfRuns, Trials, gives }
 
 pub data Finding {
@@ -49,12 +47,6 @@ TestError is Shown {
       :unrepeatable => "the test both passed and failed on the same layout"
     }
   }
-}
-
-// The test fails with these edits, and passes if any one of them is undone, where that's allowed.
-spec fn is_minimal<E>(test: fn(Layout) -> Bool fails E, record: Record, edits: [Edit]) -> Bool {
-  gives(test, record, edits, false)
-    and every i in 0..edits.size { is_needed(test, record, edits, i) }
 }
 
 internal fn find<E>(
@@ -126,70 +118,4 @@ internal fn find<E>(
   }
 
   none
-}
-
-// Given edits that fail, returns ones that still fail, but pass if any one of them is undone.
-internal fn narrow<E>(
-  edit trials: Trials,
-  edits: [Edit],
-  test: fn(Layout) -> Bool fails E,
-) -> List<Edit> fails E | OutOfRuns {
-  proved require trials.verdict(edits) == false
-  claim trials.has_counted(old trials) except [test]
-  claim if succeeds and (old trials).agrees_with(test) { is_minimal(test, trials.record, result) }
-  claim if succeeds {
-    trials.verdict(result) == false and are_allowed(trials.record, result)
-  }
-
-  claim if succeeds and are_sound(trials.record, edits) { are_sound(trials.record, result) }
-  claim if succeeds {
-    every i in 0..result.size { must_stay(trials, result, i) }
-  }
-
-  // If the failure doesn't need the new order, undo all of the moves at once.
-  gaps = as_gaps(trials.record, arrange(trials.record, edits))
-  var narrowed = if trials.passes(gaps, test) { copy edits } else { gaps }
-
-  narrowed = condense(edit trials, narrowed, test)
-  narrowed = retrace(edit trials, narrowed, test)
-  narrowed = bisect(edit trials, narrowed, test)
-  narrowed = prune(edit trials, narrowed, test)
-  narrowed = simplify(edit trials, narrowed, test)
-  narrowed = prune(edit trials, narrowed, test)
-  prune_mended(edit trials, narrowed, test)
-}
-
-// Runs the example and each undoing afresh, since a flaky test may have led the narrowing astray.
-internal fn repeats<E>(edit trials: Trials, edits: [Edit], test: fn(Layout) -> Bool fails E) -> Bool
-    fails E | OutOfRuns {
-  claim trials.has_counted(old trials) except [test]
-  claim trials.extends(old trials)
-  claim if succeeds { result == is_minimal(test, trials.record, edits) }
-
-  if trials.run(edits, test) { return false }
-  for index in 0..edits.size {
-    invariant trials.extends(old trials)
-      and every i in 0..index { is_needed(test, trials.record, edits, i) }
-
-    fewer = without(edits, index)
-    if are_allowed(trials.record, fewer) and not trials.run(fewer, test) { return false }
-  }
-
-  true
-}
-
-// Known assumptions blunt the probes that blaming relies on, so this tries a few more arrangements.
-fn clear_suspects<E>(
-  edit trials: Trials,
-  seed: Int,
-  max_gap: GapLimit,
-  test: fn(Layout) -> Bool fails E,
-) fails E | OutOfRuns {
-  claim trials.has_counted(old trials) except [test]
-
-  record = trials.record
-  if record.known.is_empty() { return }
-  for index in -8..0 {
-    trials.try_clearing(shuffled_edits(record, seed, index, max_gap), test)
-  }
 }

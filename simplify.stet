@@ -1,8 +1,8 @@
 // Trades failing edits for milder ones that still fail, so that an example points at the fields
 // that matter, and not at a bystander that happened to land between them.
 
+import ./bisect { failing_prefix, stand_ins }
 import ./layout { Layout }
-import ./narrow { failing_prefix, stand_ins }
 import ./place { Edit, Placement, are_sound, gap_at, is_sound, place, shift_of, takes_gap }
 import ./record { Record }
 import ./trials { OutOfRuns, Trials }
