@@ -7,7 +7,7 @@ import ./layout { Layout }
 import ./mend { are_allowed, arrange }
 import ./narrow { narrow, repeats }
 import ./place { Edit, Placement, place }
-import ./prune { prune_mended, without }
+import ./prune { prune, without }
 import ./record { Record }
 import ./search { TestError }
 import ./shuffle { GapLimit, shuffled_edits }
@@ -231,7 +231,7 @@ fn Evidence.add_example<E>(
 
   // An earlier example only has to lose the edits that kept a fact that's no longer declared.
   example = if @examples.any(earlier => earlier == failure) {
-    prune_mended(edit trials, failure, test)
+    prune(edit trials, failure, :as_mended, test)
   } else {
     narrow(edit trials, failure, test)
   }

@@ -4,7 +4,7 @@ import ./bisect { bisect }
 import ./layout { Layout }
 import ./mend { are_allowed, arrange }
 import ./place { Edit, are_sound }
-import ./prune { is_needed, must_stay, prune, prune_mended, without }
+import ./prune { is_needed, must_stay, prune, without }
 import ./record { Record }
 import ./retrace { retrace }
 import ./simplify { as_gaps, condense, simplify }
@@ -35,10 +35,10 @@ internal fn narrow<E>(
   narrowed = condense(edit trials, narrowed, test)
   narrowed = retrace(edit trials, narrowed, test)
   narrowed = bisect(edit trials, narrowed, test)
-  narrowed = prune(edit trials, narrowed, test)
+  narrowed = prune(edit trials, narrowed, :as_given, test)
   narrowed = simplify(edit trials, narrowed, test)
-  narrowed = prune(edit trials, narrowed, test)
-  prune_mended(edit trials, narrowed, test)
+  narrowed = prune(edit trials, narrowed, :as_given, test)
+  prune(edit trials, narrowed, :as_mended, test)
 }
 
 // Runs the example and each undoing afresh, since a flaky test may have led the narrowing astray.

@@ -12,11 +12,24 @@ internal fn without(edits: [Edit], index: Int) -> List<Edit> {
   edits[..index] + edits[index + 1..]
 }
 
+// Which edits to prune. Edits that break a known assumption are mended whenever they're laid out.
+internal type Pruning =
+  // The edits as they're given, which are few, and easy for the later steps to work on.
+  | as_given
+  // The edits that mending makes of them, which a user can replay. Mending brings in edits of its
+  // own, so this drops any that neither the failure nor a known assumption needs.
+  | as_mended
+
+fn Pruning.restate(self, record: Record, take edits: List<Edit>) -> List<Edit> {
+  if self == :as_mended { mended(record, edits) } else { edits }
+}
+
 // Given edits that fail, drops one at a time until none can go. Edits can cancel each other out, so
 // dropping one may free another that had been needed, and they all have to be tried again.
 internal fn prune<E>(
   edit trials: Trials,
   take edits: List<Edit>,
+  pruning: Pruning,
   test: fn(Layout) -> Bool fails E,
 ) -> List<Edit> fails E | OutOfRuns {
   proved require trials.verdict(edits) == false
@@ -25,64 +38,40 @@ internal fn prune<E>(
   claim if succeeds and (old trials).agrees_with(test) { trials.agrees_with(test) }
   claim if succeeds { trials.verdict(result) == false }
   claim if succeeds and are_sound(trials.record, edits) { are_sound(trials.record, result) }
-  claim if succeeds {
+  claim if succeeds and pruning == :as_given {
     every i in 0..result.size { trials.verdict(without(result, i)) == true }
   }
 
-  var kept = edits, index = 0
-  while index < kept.size {
-    decreases (kept.size, kept.size - index)
-    invariant trials.extends(old trials)
-      and 0 <= index <= kept.size
-      and trials.verdict(kept) == false
-    invariant every i in 0..index { trials.verdict(without(kept, i)) == true }
-
-    fewer = without(kept, index)
-    if trials.passes(fewer, test) {
-      index += 1
-    } else {
-      kept = fewer
-      index = 0
-    }
+  claim if succeeds and pruning == :as_mended {
+    are_allowed(trials.record, result)
+      and every i in 0..result.size { must_stay(trials, result, i) }
   }
 
-  kept
-}
-
-// Given edits that fail once they're mended, returns allowed ones that fail too. Mending brings in
-// edits of its own, so this drops any that neither the failure nor a known assumption needs.
-internal fn prune_mended<E>(
-  edit trials: Trials,
-  edits: [Edit],
-  test: fn(Layout) -> Bool fails E,
-) -> List<Edit> fails E | OutOfRuns {
-  proved require trials.verdict(edits) == false
-  claim trials.has_counted(old trials) except [test]
-  claim trials.extends(old trials)
-  claim if succeeds and (old trials).agrees_with(test) { trials.agrees_with(test) }
-  claim if succeeds {
-    trials.verdict(result) == false and are_allowed(trials.record, result)
-  }
-
-  claim if succeeds and are_sound(trials.record, edits) { are_sound(trials.record, result) }
-  claim if succeeds {
-    every i in 0..result.size { must_stay(trials, result, i) }
-  }
-
-  claim if succeeds and (old trials).agrees_with(test) {
+  claim if succeeds and pruning == :as_mended and (old trials).agrees_with(test) {
     every i in 0..result.size { is_needed(test, trials.record, result, i) }
   }
 
-  var kept = mended(trials.record, edits), index = 0
+  var kept = pruning.restate(trials.record, edits), index = 0
   while index < kept.size {
+    decreases (kept.size, kept.size - index)
     invariant trials.extends(old trials) and 0 <= index <= kept.size
-    invariant trials.verdict(kept) == false and are_allowed(trials.record, kept)
-    invariant every i in 0..index { must_stay(trials, kept, i) }
-    invariant if (old trials).agrees_with(test) {
-      trials.agrees_with(test) and every i in 0..index { is_needed(test, trials.record, kept, i) }
+    invariant trials.verdict(kept) == false
+    invariant if (old trials).agrees_with(test) { trials.agrees_with(test) }
+    invariant if are_sound(trials.record, old edits) { are_sound(trials.record, kept) }
+    invariant if pruning == :as_given {
+      every i in 0..index { trials.verdict(without(kept, i)) == true }
     }
 
-    fewer = mended(trials.record, without(kept, index))
+    invariant if pruning == :as_mended {
+      are_allowed(trials.record, kept) and every i in 0..index { must_stay(trials, kept, i) }
+    }
+
+    invariant if pruning == :as_mended and (old trials).agrees_with(test) {
+      every i in 0..index { is_needed(test, trials.record, kept, i) }
+    }
+
+    // Mending may put back as many edits as were dropped.
+    fewer = pruning.restate(trials.record, without(kept, index))
     if fewer.size >= kept.size or trials.passes(fewer, test) {
       index += 1
     } else {
