@@ -5,7 +5,7 @@ import ./assumption { Fact, each_fact }
 import ./isolate { sole_cause }
 import ./layout { Layout }
 import ./mend { are_allowed, arrange }
-import ./place { Edit, gap_at, place, takes_gap }
+import ./place { Edit, gap_at, place, shift_past_pins, takes_gap }
 import ./prune { without }
 import ./record { Record }
 import ./shuffle { GapLimit, shuffled_edits }
@@ -24,6 +24,9 @@ internal fn blame<E>(
   choose(edit trials, likeliest(trials, edits), test)
 }
 
+// Each of these costs a run, and one that passes clears most suspects, so a handful will do.
+const clearing_tries = 8
+
 // Known assumptions blunt the probes that blaming relies on, so this tries a few more arrangements.
 internal fn clear_suspects<E>(
   edit trials: Trials,
@@ -35,7 +38,9 @@ internal fn clear_suspects<E>(
 
   record = trials.record
   if record.known.is_empty() { return }
-  for index in -8..0 {
+
+  // A search's own arrangements count up from 0, so it hasn't tried those below that.
+  for index in -clearing_tries..0 {
     trials.try_clearing(shuffled_edits(record, seed, index, max_gap), test)
   }
 }
@@ -57,9 +62,7 @@ fn gather_evidence<E>(edit trials: Trials, edits: [Edit], test: fn(Layout) -> Bo
     :gap(slot, _) = change else continue
     var earlier = List<Edit>()
     for to in reverse 0..slot {
-      if takes_gap(record, to) {
-        earlier.push(gap_at(record, to, max(record.size, record.alignment)))
-      }
+      if takes_gap(record, to) { earlier.push(gap_at(record, to, shift_past_pins(record))) }
     }
 
     _ = push_along(edit trials, edits, index, earlier, test)

@@ -5,7 +5,7 @@
 import ./assumption { Fact }
 import ./layout { Layout }
 import ./mend { arrange }
-import ./place { Edit, gap_at }
+import ./place { Edit, gap_at, shift_past_pins }
 import ./record { Record }
 import ./trials { OutOfRuns, Trials }
 import ./unit { has_known_size }
@@ -84,7 +84,7 @@ fn is_enough<E>(edit trials: Trials, fact: Fact, test: fn(Layout) -> Bool fails 
   // If the two ends of a distance stayed in place, their offsets would be kept too. But a known
   // size leaves nowhere else for them to go.
   shift = if fact is :distance(_, _) and not has_known_size(record) {
-    max(record.size, record.alignment)
+    shift_past_pins(record)
   } else {
     0
   }

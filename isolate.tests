@@ -9,7 +9,7 @@ test "a probe keeps the kept blocks' distances, and no other distance or offset"
 ) {
   record = Sample(sketches).record()
   stays = List.filled_by(record.blocks.size + 1, i => kept.any(pick => Int(pick) % 16 == i % 16))
-  shift = if is_shifted { max(record.size, record.alignment) } else { 0 }
+  shift = if is_shifted { shift_past_pins(record) } else { 0 }
   placement = place(record, keeping(record, shift, index => stays[index]))
   each_fact(record, fact => {
     holds = fact.holds(record, placement)

@@ -1,4 +1,5 @@
-// Narrows a failure down to a few edits, of which none can go. Each step has its own module.
+// Narrows a failure down to a few edits, of which none can go. The steps are in simplify.stet,
+// retrace.stet, bisect.stet and prune.stet.
 
 import ./bisect { bisect }
 import ./layout { Layout }
@@ -28,16 +29,28 @@ internal fn narrow<E>(
     every i in 0..result.size { must_stay(trials, result, i) }
   }
 
-  // If the failure doesn't need the new order, undo all of the moves at once.
+  // The shortcuts come first, since each may leave the later steps next to nothing to do. If the
+  // failure doesn't need the new order, all of the moves can be undone at once.
   gaps = as_gaps(trials.record, arrange(trials.record, edits))
   var narrowed = if trials.passes(gaps, test) { copy edits } else { gaps }
 
+  // Usually one edit fails by itself. Within a known size, that may be a move that isn't among
+  // these edits at all, which only retracing finds.
   narrowed = condense(edit trials, narrowed, test)
   narrowed = retrace(edit trials, narrowed, test)
+
+  // Otherwise the failure takes several. Pruning needs a run for every edit, so bisecting goes
+  // first. That may keep one that a later find makes needless, and isn't worth simplifying.
   narrowed = bisect(edit trials, narrowed, test)
   narrowed = prune(edit trials, narrowed, :as_given, test)
+
+  // Simplifying takes several runs for each edit, so it waits until there are few. Once an edit is
+  // milder, another may be needless, so they're pruned again.
   narrowed = simplify(edit trials, narrowed, test)
   narrowed = prune(edit trials, narrowed, :as_given, test)
+
+  // So far the edits may have needed mending, but a user's changes get none. So the last pruning is
+  // of what mending makes of them. With no known assumptions, that's the same, and takes no runs.
   prune(edit trials, narrowed, :as_mended, test)
 }
 

@@ -72,6 +72,10 @@ internal fn takes_gap(record: Record, slot: Size) -> Bool {
   slot == record.blocks.size or not record.blocks[slot].is_pinned
 }
 
+// A shift that carries any block past every pinned one, and keeps it aligned. That's the record's
+// size, unless it has no bytes, and then the block still has to move.
+internal fn shift_past_pins(record: Record) -> Int { max(record.size, record.alignment) }
+
 // How far a block is from where it was.
 internal fn shift_of(record: Record, placement: Placement, index: Size) -> Int {
   block = record.blocks[index]
