@@ -11,7 +11,6 @@ import ./record
 import ./search { find }
 import ./shuffle { default_max_gap, shuffled_edits }
 import ./survey as surveys
-import ./trials { OutOfRuns }
 
 pub type Field = record.Field
 pub type Record = record.Record
@@ -46,7 +45,7 @@ pub fn explore<E>(
   max_gap: GapLimit = default_max_gap,
   test: fn(Layout) -> Bool fails E,
 ) -> Finding? fails E | TestError {
-  find(record, seed, tries, max_gap, test) catch OutOfRuns(_) { panic("a search has no budget") }
+  find(record, seed, tries, max_gap, test)
 }
 
 // Lists up to `limit` assumptions that `test` relies on, beyond the known ones. It fails for the

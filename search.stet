@@ -55,7 +55,7 @@ internal fn find<E>(
   tries: Int,
   max_gap: GapLimit,
   test: fn(Layout) -> Bool fails E,
-) -> Finding? fails E | TestError | OutOfRuns {
+) -> Finding? fails E | TestError {
   claim if succeeds and result is some(finding) {
     any edits: List<Edit> {
       stand_for(record, finding.changes, edits)
@@ -86,36 +86,42 @@ internal fn find<E>(
     why == :original_fails and gives(test, record, [], false)
   }
 
+  // These trials have no budget, but narrowing and blaming serve a survey too, so they list
+  // `OutOfRuns`. `Trials` says why a survey can't keep that to itself.
   var trials = Trials(record)
-  if not trials.passes([], test) { fail TestError.original_fails }
+  {
+    if not trials.passes([], test) { fail TestError.original_fails }
 
-  for index in 0..tries {
-    invariant trials.agrees_with(test) and every earlier in 0..index {
-      shuffled_edits(record, seed, earlier, max_gap) returns _
-        and gives(test, record, shuffled_edits(record, seed, earlier, max_gap), true)
+    for index in 0..tries {
+      invariant trials.agrees_with(test) and every earlier in 0..index {
+        shuffled_edits(record, seed, earlier, max_gap) returns _
+          and gives(test, record, shuffled_edits(record, seed, earlier, max_gap), true)
+      }
+
+      // These verdicts aren't kept, so that a long search takes no more memory than a short one.
+      edits = shuffled_edits(record, seed, index, max_gap)
+      if trials.run(edits, test) { continue }
+
+      if trials.passes(edits, test) { fail TestError.unrepeatable }
+      narrowed = narrow(edit trials, edits, test)
+      if not repeats(edit trials, narrowed, test) { fail TestError.unrepeatable }
+      clear_suspects(edit trials, seed, max_gap, test)
+      facts = blame(edit trials, narrowed, test)
+
+      // A test that has broken fails on every layout from then on, so this has to be the last run.
+      if not trials.run([], test) { fail TestError.unrepeatable }
+      return Finding {
+        seed,
+        index,
+        example: Layout(record, narrowed),
+        changes: to_changes(record, narrowed),
+        assumptions: facts.map(fact => fact.named(record)),
+        runs: trials.runs,
+      }
     }
 
-    // These verdicts aren't kept, so that a long search takes no more memory than a short one.
-    edits = shuffled_edits(record, seed, index, max_gap)
-    if trials.run(edits, test) { continue }
-
-    if trials.passes(edits, test) { fail TestError.unrepeatable }
-    narrowed = narrow(edit trials, edits, test)
-    if not repeats(edit trials, narrowed, test) { fail TestError.unrepeatable }
-    clear_suspects(edit trials, seed, max_gap, test)
-    facts = blame(edit trials, narrowed, test)
-
-    // A test that has broken fails on every layout from then on, so this has to be the last run.
-    if not trials.run([], test) { fail TestError.unrepeatable }
-    return Finding {
-      seed,
-      index,
-      example: Layout(record, narrowed),
-      changes: to_changes(record, narrowed),
-      assumptions: facts.map(fact => fact.named(record)),
-      runs: trials.runs,
-    }
+    none
+  } catch OutOfRuns(_) {
+    panic("a search has no budget")
   }
-
-  none
 }

@@ -7,7 +7,9 @@ import ./record { Record }
 
 internal type Trials {
   internal readonly record: read Record,
-  // The most times that the test may run, if there's a limit.
+  // The most times that the test may run, if there's a limit. It would be plainer for a survey to
+  // wrap the test in a closure that counts. But a claim can only call a test that edits nothing, so
+  // nothing could then be proved about its verdicts.
   internal readonly budget: Int?,
   // Whether the test passed, for each placement that `passes` has tried.
   internal readonly verdicts: Map<Placement, Bool> = Map(),
