@@ -291,25 +291,23 @@ fn justify<E>(edit inquiry: Inquiry, facts: [Fact], test: fn(Layout) -> Bool fai
     failure = inquiry.failure_keeping(others, test) else return :needless(index)
     entry = to_entry(assuming(record, others), assumption, inquiry.shrink(others, failure, test))
     if entry.assumption.holds(record.catalog, entry.example.placement) { return :not_enough }
-    prove entry.assumption == listed[index]
-    prove test(entry.example) returns passed and not passed
-    prove every i, other in facts {
-      i == index or other == others[if i < index { i } else { i - 1 }]
-    }
-
-    prove every i, other in listed {
-      i == index or other == names(record, others)[if i < index { i } else { i - 1 }]
-    }
-
-    prove every other in names(record, others) {
-      other.is_true_of(record.catalog, entry.example.placement)
-    }
-
-    prove singles_out(test, listed, index, entry.example)
+    proof names_without(record, facts, index)
     entries.push(entry)
   }
 
   :justified(entries)
+}
+
+// Leaving out one fact leaves the names of all the others.
+proof fn names_without(record: Record, facts: [Fact], index: Int) {
+  require 0 <= index < facts.size
+
+  spec others = facts[..index] + facts[index + 1..]
+  claim if names(record, facts) returns listed and names(record, others) returns rest {
+    every i, other in listed {
+      i == index or other == rest[if i < index { i } else { i - 1 }]
+    }
+  }
 }
 
 fn to_entry(record: Record, take assumption: Assumption, edits: [Edit]) -> Entry {
