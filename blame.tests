@@ -1,7 +1,8 @@
 import random
 import ./assumption { Assumption }
 import ./fieldshuffle { explore, original, shuffled, survey }
-import ./samples { Sample, Sketch, Tie, is_kept, numbers, random_record, words }
+import ./samples { Sample, Sketch, Tie, numbers, random_record, words }
+import ./test/helpers { is_kept, keeps_all }
 
 fn blamed(record: Record, seed: Int, test: fn(Layout) -> Bool) -> List<Assumption> {
   finding = explore(record, seed, test: test) else panic("no arrangement failed")
@@ -46,7 +47,7 @@ test "two groups are named by the fields that face each other" {
 
 test "of several assumptions, a real one is named" {
   planted: List<Assumption> = [:adjacent("f1", "f2"), :adjacent("f5", "f6"), :order("f8", "f11")]
-  found = blamed(words(12), each(0..30), layout => planted.all(one => is_kept(one, layout)))
+  found = blamed(words(12), each(0..30), layout => keeps_all(planted, layout))
   expect found.size == 1 and planted.has(found[0])
 }
 
@@ -94,7 +95,7 @@ test "of two assumptions about a record with a pinned field, only a real one is 
     [:adjacent("f3", "f4"), :order("f18", "f25")]
   }
 
-  found = blamed(words(30, [15]), each(0..10), layout => planted.all(one => is_kept(one, layout)))
+  found = blamed(words(30, [15]), each(0..10), layout => keeps_all(planted, layout))
   expect found.all(named => planted.has(named))
 }
 
@@ -247,8 +248,7 @@ fn tally(record: Record, kinds: [Kind]) -> (Int, Int) {
   for seed in 0..100 {
     var rng = random.new(seed)
     planted = kinds.map(kind => random_assumption(edit rng, kind, start, record.blocks.size))
-    finding =
-      explore(record, seed, test: layout => planted.all(one => is_kept(one, layout))) else continue
+    finding = explore(record, seed, test: layout => keeps_all(planted, layout)) else continue
 
     are_real = finding.assumptions.all(named => planted.any(one => {
       layouts.all(layout => is_kept(named, layout) == is_kept(one, layout))

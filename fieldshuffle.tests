@@ -1,6 +1,7 @@
 // Checks searches and surveys against drawn tests that can't be relied on.
 
-import ./samples { Pick, Sample, Sketch, is_kept }
+import ./samples { Pick, Sample, Sketch }
+import ./test/helpers { keeps_all }
 
 // A drawn record, and what a test of it relies on while it works.
 data Subject { sketches: List<Sketch>, known: List<Pick>, relied: List<Pick> }
@@ -33,7 +34,7 @@ fn Flaky.new(subject: Subject, spells: [Spell]) -> Flaky {
 fn Flaky.run(edit self, layout: Layout) -> Bool {
   verdict = @verdicts[@runs % @verdicts.size]
   @runs += 1
-  works = @planted.all(one => is_kept(one, layout))
+  works = keeps_all(@planted, layout)
   match verdict {
     :right => works
     :wrong => not works
@@ -76,7 +77,7 @@ data Breaking { planted: List<Assumption>, working: Int, runs: Int = 0 }
 
 fn Breaking.run(edit self, layout: Layout) -> Bool {
   @runs += 1
-  @runs <= @working and @planted.all(one => is_kept(one, layout))
+  @runs <= @working and keeps_all(@planted, layout)
 }
 
 test "whenever its test breaks, a search says so, or gives the answer that it would have" (

@@ -2,7 +2,8 @@ import ./assumption { Assumption }
 import ./fieldshuffle { original, shuffled }
 import ./layout { Layout }
 import ./record { Field }
-import ./samples { Pick, Sample, Sketch, connection, is_kept, three_known, touch, words }
+import ./samples { Pick, Sample, Sketch, connection, three_known, touch, words }
+import ./test/helpers { keeps_all, word_fields }
 
 fn arrangements(record: Record, seed: Int, count: Size = 100) -> List<Layout> {
   List.filled_by(count, index => shuffled(record, seed, index))
@@ -20,7 +21,7 @@ test "arrangements keep what's known, whatever its order and repeats" (
   layouts = arrangements(sample.record(known), seed, 5)
   for layout in layouts {
     sample.expect_legal(layout)
-    expect known.all(one => is_kept(one, layout))
+    expect keeps_all(known, layout)
   }
 
   expect arrangements(sample.record(known.reversed() + known.last_items(2)), seed, 5) == layouts
@@ -33,7 +34,7 @@ test "a known size still lets fields move" {
 
 test "arrangements of 400 fields keep three known assumptions, and stay varied" {
   layouts = arrangements(words(400, known: three_known), each(0..10))
-  expect layouts.all(layout => three_known.all(one => is_kept(one, layout)))
+  expect layouts.all(layout => keeps_all(three_known, layout))
   expect different(layouts) >= 90
   expect layouts.any(layout => layout.offset("f100") != 400)
   expect layouts.any(layout => layout.offset("f20") - layout.offset("f10") != 40)
@@ -80,7 +81,7 @@ test "known assumptions bind only what they say" {
     (:distance("f0", "f2", 8), 18),
   )
 
-  fields = List.filled_by(4, i => Field { name: "f{i}", size: 4, alignment: 4 })
+  fields = word_fields(4)
   expect different(arrangements(Record(fields, size: 20, known: [:size(20), known]), 1, 10_000))
     == allowed
 }

@@ -1,4 +1,5 @@
 import ./samples { connection }
+import ./test/helpers { word_fields }
 
 fn field(name: Str, size: Int, alignment: Int = 1, offset: Int? = none) -> Field {
   Field { name, size, alignment, offset }
@@ -55,7 +56,7 @@ test "a refused description is put into words" {
   expect refusal([field("a", 4, 4), field("a", 4, 4)]) == "two fields are called a"
   expect refusal([field("a", 4, 3)]) == "the alignment of a isn't a power of two"
   expect refusal([field("a", 4, 4, 2)]) == "the offset of a isn't a multiple of its alignment"
-  expect refusal(List.filled_by(3, i => field("f{i}", 4, 4)), [["f0", "f2"]])
+  expect refusal(word_fields(3), [["f0", "f2"]])
     == "f1 lies inside a group that it doesn't belong to"
 }
 

@@ -5,6 +5,7 @@ import ./assumption { Assumption }
 import ./fieldshuffle { original }
 import ./layout { Layout }
 import ./record { Field, Record }
+import ./test/helpers { word_fields }
 
 // Fields whose alignments are their sizes, as C's numbers have.
 pub fn numbers(fields: [(Str, Int)]) -> List<Field> {
@@ -13,7 +14,7 @@ pub fn numbers(fields: [(Str, Int)]) -> List<Field> {
 
 // A record of `count` four-byte fields, called f0, f1 and so on.
 pub fn words(count: Size, pinned: [Int] = [], known: [Assumption] = []) -> Record {
-  fields = List.filled_by(count, i => Field { name: "f{i}", size: 4, alignment: 4 })
+  fields = word_fields(count)
   Record(fields, pinned.map(i => fields[i].name[..]), known: known)
 }
 
@@ -77,17 +78,6 @@ pub const three_known: List<Assumption> = [
 
 pub fn touch(layout: Layout, first: Str, second: Str) -> Bool {
   layout.offset(first) + layout.size_of(first) == layout.offset(second)
-}
-
-// What each assumption means, in the terms of a user's test.
-pub fn is_kept(assumption: Assumption, layout: Layout) -> Bool {
-  match assumption {
-    :adjacent(a, b) => layout.offset(a) + layout.size_of(a) == layout.offset(b)
-    :distance(a, b, bytes) => layout.offset(a) + bytes == layout.offset(b)
-    :order(a, b) => layout.offset(a) + layout.size_of(a) <= layout.offset(b)
-    :offset(a, at) => layout.offset(a) == at
-    :size(bytes) => layout.size() == bytes
-  }
 }
 
 // A test with no logic to it, which fails on a share of all layouts, but not on the original.

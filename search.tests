@@ -2,7 +2,8 @@ import sim
 import tasks
 import ./fieldshuffle { explore, original, rearranged, shuffled }
 import ./record { Field }
-import ./samples { Pick, Sample, Sketch, is_kept, is_lucky, numbers, three_known, touch, words }
+import ./samples { Pick, Sample, Sketch, is_lucky, numbers, three_known, touch, words }
+import ./test/helpers { is_kept, keeps_all }
 
 // Checks rule 4 of NOTES.md, as a user could.
 fn expect_minimal(record: Record, finding: Finding, test: fn(Layout) -> Bool) {
@@ -92,7 +93,7 @@ test "whatever is declared, the example is minimal, and only layouts that keep i
   tenths = Int(salt) % 10 + 1
   finding = explore(record, seed, tries: 20, test: layout => {
     sample.expect_legal(layout)
-    expect known.all(one => is_kept(one, layout))
+    expect keeps_all(known, layout)
     is_lucky(layout, record, salt, tenths)
   }) else return
 
@@ -112,7 +113,7 @@ test "a field between two at a known distance can leave, and that's named" {
 test "a failure among 400 fields is narrowed in few runs, which all keep three known assumptions" {
   record = words(400, known: three_known)
   finding = explore(record, each(0..10), test: layout => {
-    expect three_known.all(one => is_kept(one, layout))
+    expect keeps_all(three_known, layout)
     touch(layout, "f200", "f201")
   }) else panic("no arrangement failed")
 
@@ -131,9 +132,7 @@ test "narrowing among 1,000 fields takes few runs" {
 }
 
 test "narrowing takes few runs among many pinned fields too" {
-  names = List.filled_by(400, i => "f{i}")
-  pinned = List.filled_by(40, i => names[i * 10][..])
-  record = Record(numbers(names.map(name => (name[..], 4))), pinned)
+  record = words(400, List.filled_by(40, i => i * 10))
   finding = try explore(record, each(0..5), test: layout => layout.offset("f301") == 1204)
   expect finding.assumptions == [:offset("f301", 1204)] and finding.runs - finding.index <= 50
 }
@@ -165,7 +164,7 @@ test "narrowing takes few runs when an assumption only matters past a limit" {
 }
 
 test "narrowing takes few runs when many gaps together push a field too near a pinned one" {
-  record = Record(numbers(List.filled_by(200, i => "f{i}").map(name => (name[..], 4))), ["f150"])
+  record = words(200, [150])
   finding = try explore(record, each(0..10), test: layout => {
     (layout.offset("f150") - layout.offset("f50")).abs() >= 300
   })

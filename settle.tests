@@ -1,7 +1,8 @@
 import ./layout { Layout }
 import ./place { place, shift_of }
 import ./restate { restate }
-import ./samples { Pick, Sample, Sketch, is_kept, words }
+import ./samples { Pick, Sample, Sketch, words }
+import ./test/helpers { keeps_all }
 import ./unit { units_of }
 
 fn settled(record: Record, wanted: [Int]) -> Text {
@@ -32,7 +33,7 @@ test "wherever units are wanted, they get spots that keep every assumption" (
   layout = Layout(record, restate(record, shifts))
 
   sample.expect_legal(layout)
-  expect known.all(one => is_kept(one, layout))
+  expect keeps_all(known, layout)
   expect List.filled_by(shifts.size, index => shift_of(record, layout.placement, index)) == shifts
 }
 

@@ -1,12 +1,7 @@
 import random
 import ./fieldshuffle { explore, original, rearranged, survey }
-import ./samples {
-  Pick, Sample, Sketch, connection, is_kept, is_lucky, of_packet, packet, touch, words,
-}
-
-fn keeps_all(assumptions: [Assumption], layout: Layout) -> Bool {
-  assumptions.all(one => is_kept(one, layout))
-}
+import ./samples { Pick, Sample, Sketch, connection, is_lucky, of_packet, packet, touch, words }
+import ./test/helpers { is_kept, keeps_all }
 
 // Checks rules 4 and 9 of NOTES.md, as a user could. `described` takes more assumptions.
 fn expect_sound(

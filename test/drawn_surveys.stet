@@ -3,16 +3,7 @@
 
 import random
 import ../fieldshuffle { Assumption, Field, Layout, Record, original, shuffled, survey }
-
-fn is_kept(assumption: Assumption, layout: Layout) -> Bool {
-  match assumption {
-    :adjacent(a, b) => layout.offset(a) + layout.size_of(a) == layout.offset(b)
-    :distance(a, b, bytes) => layout.offset(a) + bytes == layout.offset(b)
-    :order(a, b) => layout.offset(a) + layout.size_of(a) <= layout.offset(b)
-    :offset(a, at) => layout.offset(a) == at
-    :size(bytes) => layout.size() == bytes
-  }
-}
+import ./helpers { is_kept, keeps_all }
 
 // Fields of mixed sizes, of which about one in eight is pinned.
 data Draw { fields: List<Field> = [], pinned: List<Text> = [], free: List<Text> = [] }
@@ -50,9 +41,7 @@ fn Draw.assumption(self, edit rng: random.Rng) -> Assumption {
 // Whether 300 arrangements that keep one list all keep the other. No survey uses their seed.
 fn Draw.implies(self, known: [Assumption], others: [Assumption]) -> Bool {
   record = @record(known)
-  List
-    .filled_by(300, index => shuffled(record, -1, index))
-    .all(layout => others.all(other => is_kept(other, layout)))
+  List.filled_by(300, index => shuffled(record, -1, index)).all(layout => keeps_all(others, layout))
 }
 
 fn is_as_good(count: Size, draws: Int, least_exact: Int, least_alike: Int) -> Bool {
@@ -63,13 +52,14 @@ fn is_as_good(count: Size, draws: Int, least_exact: Int, least_alike: Int) -> Bo
     wanted = rng.between(2, 4)
     while planted.size < wanted { planted.add(draw.assumption(edit rng)) }
 
-    found = survey(draw.record(), seed, test: layout => planted.all(one => is_kept(one, layout)))
+    relied = planted.keys()
+    found = survey(draw.record(), seed, test: layout => keeps_all(relied, layout))
     listed = found.assumptions()
     complete += Int(found.is_complete)
     runs += found.runs
     if Set.of(listed) == planted {
       exact += 1
-    } else if draw.implies(listed, planted.keys()) and draw.implies(planted.keys(), listed) {
+    } else if draw.implies(listed, relied) and draw.implies(relied, listed) {
       alike += 1
     }
   }

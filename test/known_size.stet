@@ -3,10 +3,7 @@
 
 import random
 import ../fieldshuffle { Assumption, Field, Layout, Record, explore, survey }
-
-fn words(count: Size) -> List<Field> {
-  List.filled_by(count, i => Field { name: "f{i}", size: 4, alignment: 4 })
-}
+import ./helpers { word_fields }
 
 data TooManyRuns {}
 
@@ -26,7 +23,7 @@ fn named(record: Record, seed: Int, first: Str, second: Str, max_runs: Int) -> L
 }
 
 fn is_quick_on_400() -> Bool {
-  record = Record(words(400), known: [:size(1600)])
+  record = Record(word_fields(400), known: [:size(1600)])
   found = List.filled_by(200, seed => named(record, seed, "f10", "f390", 200))
   found.all(one => one is some([_, ..]))
     and found[91] is some([only])
@@ -34,11 +31,12 @@ fn is_quick_on_400() -> Bool {
 }
 
 fn is_quick_on_5000() -> Bool {
-  named(Record(words(5_000), known: [:size(20_000)]), 19, "f100", "f4990", 300) is some([_, ..])
+  named(Record(word_fields(5_000), known: [:size(20_000)]), 19, "f100", "f4990", 300)
+    is some([_, ..])
 }
 
 fn is_quick_to_survey() -> Bool {
-  found = survey(Record(words(400)), seed: 91, test: layout => {
+  found = survey(Record(word_fields(400)), seed: 91, test: layout => {
     layout.offset("f10") < layout.offset("f390") and layout.size() == 1600
   })
 

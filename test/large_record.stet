@@ -2,6 +2,7 @@
 // optimized.
 
 import ../fieldshuffle { Assumption, Field, Layout, Record, explore }
+import ./helpers { word_fields }
 
 fn is_quick(
   record: Record,
@@ -15,7 +16,7 @@ fn is_quick(
 }
 
 fn main() -> u8 {
-  fields = List.filled_by(10_000, i => Field { name: "f{i}", size: 4, alignment: 4 })
+  fields = word_fields(10_000)
   record = Record(fields, pinned: List.filled_by(200, i => fields[i * 50].name[..]))
   outcomes = [
     is_quick(record, :adjacent("f7501", "f7502"), test: layout => {

@@ -2,6 +2,7 @@
 // optimized.
 
 import ../fieldshuffle { Assumption, Field, Layout, Record, survey }
+import ./helpers { word_fields }
 
 fn works(layout: Layout) -> Bool {
   layout.offset("f2501") < layout.offset("f7501")
@@ -9,7 +10,7 @@ fn works(layout: Layout) -> Bool {
 }
 
 fn main() -> u8 {
-  fields = List.filled_by(10_000, i => Field { name: "f{i}", size: 4, alignment: 4 })
+  fields = word_fields(10_000)
   pinned = List.filled_by(200, i => fields[i * 50].name[..])
   record = Record(fields, pinned, known: [:size(40_000), :distance("f101", "f301", 800)])
   var strays = 0

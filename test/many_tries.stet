@@ -4,10 +4,7 @@
 import random
 import tasks
 import ../fieldshuffle { Assumption, Field, Layout, Record, Survey, original, shuffled, survey }
-
-fn words(count: Size) -> List<Field> {
-  List.filled_by(count, i => Field { name: "f{i}", size: 4, alignment: 4 })
-}
+import ./helpers { word_fields }
 
 // Surveys a test that always passes, or a picky one that wants an order, with a limit on memory.
 fn survey_within(
@@ -27,7 +24,8 @@ fn survey_within(
 
 fn counts_every_try() -> Bool {
   memory = 24 << 20  // This leaves room for the rest of a program of 32 MiB.
-  found = survey_within(memory, Record(words(400)), 1, tries: 100_000, budget: 5, is_picky: false)
+  found =
+    survey_within(memory, Record(word_fields(400)), 1, tries: 100_000, budget: 5, is_picky: false)
   Console.print("{found}")
   found.runs == 5 and found.is_stopped_by_budget and found.layouts == 100_001
 }
@@ -36,7 +34,7 @@ fn counts_every_try() -> Bool {
 fn is_thrifty(seed: Int) -> Bool {
   var rng = random.new(seed)
   (count, tries, budget) = (rng.between(200, 400), 20_000, rng.between(1, 100))
-  fields = words(count)
+  fields = word_fields(count)
 
   // With few fields left free, many of the tries repeat a layout.
   free = if seed % 2 == 0 { count } else { rng.between(5, 7) }
