@@ -1,7 +1,7 @@
 import random
 import ./assumption { Assumption }
 import ./fieldshuffle { explore, original, shuffled, survey }
-import ./samples { Sample, Sketch, Tie, numbers, random_record, words }
+import ./samples { Kind, Sample, Sketch, Tie, numbers, random_record, words }
 import ./test/helpers { is_kept, keeps_all }
 
 fn blamed(record: Record, seed: Int, test: fn(Layout) -> Bool) -> List<Assumption> {
@@ -196,9 +196,6 @@ fn Sample.anchors(self, assumption: Assumption) -> Set<Int?> {
   }
 }
 
-// What a drawn test relies on.
-type Kind = adjacent | distance | order | offset
-
 fn random_assumption(edit rng: random.Rng, kind: Kind, start: Layout, count: Int) -> Assumption {
   first = rng.below(count - 1)
   (a, b) = ("f{first}", "f{rng.between(first + 1, count - 1)}")
@@ -207,6 +204,7 @@ fn random_assumption(edit rng: random.Rng, kind: Kind, start: Layout, count: Int
     :distance => :distance(a, b, start.offset(b) - start.offset(a))
     :order => :order(a, b)
     :offset => :offset(b, start.offset(b))
+    :size => :size(start.size())
   }
 }
 

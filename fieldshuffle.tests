@@ -1,21 +1,11 @@
 // Checks searches and surveys against drawn tests that can't be relied on.
 
-import ./samples { Pick, Sample, Sketch }
+import ./samples { Breaking, Limit, Pick, Subject }
 import ./test/helpers { keeps_all }
 
-// A drawn record, and what a test of it relies on while it works.
-data Subject { sketches: List<Sketch>, known: List<Pick>, relied: List<Pick> }
-
-fn Subject.sample(self) -> Sample { Sample(@sketches.first_items(12)) }
-
-fn Subject.record(self) -> Record {
-  sample = @sample()
-  sample.record(@known.first_items(3).map(pick => sample.assumption(pick)))
-}
-
-fn Subject.planted(self) -> List<Assumption> {
-  sample = @sample()
-  @relied.first_items(3).map(pick => sample.assumption(pick))
+// What a drawn test of this subject relies on while it works.
+fn planted_in(subject: Subject, relied: [Pick]) -> List<Assumption> {
+  subject.sample().assumptions(relied.first_items(3))
 }
 
 // For some runs in a row, a test gives verdicts of one kind.
@@ -26,9 +16,9 @@ type SpellLength = Int where 1 <= it <= 16
 // A test that goes through its spells again and again, once it has passed on the original.
 data Flaky { planted: List<Assumption>, verdicts: List<Verdict>, runs: Int = 0 }
 
-fn Flaky.new(subject: Subject, spells: [Spell]) -> Flaky {
+fn Flaky.new(planted: [Assumption], spells: [Spell]) -> Flaky {
   verdicts = spells.flat_map(spell => List.filled(spell.runs, spell.verdict))
-  Flaky { planted: subject.planted(), verdicts: [Verdict.right] + verdicts }
+  Flaky { planted, verdicts: [Verdict.right] + verdicts }
 }
 
 fn Flaky.run(edit self, layout: Layout) -> Bool {
@@ -43,18 +33,18 @@ fn Flaky.run(edit self, layout: Layout) -> Bool {
   }
 }
 
-type Limit = Int where 1 <= it <= 8
-
 test "whatever its test's verdicts, a search or a survey returns, or says that they disagree" (
-  subject: Subject,
+  drawn: Subject,
+  relied: List<Pick>,
   spells: List<Spell>,
   first_seed: u32,
   limit: Limit,
   budget: u8?,
 ) {
-  record = subject.record()
+  subject = drawn.small()
+  (record, planted) = (subject.record(), planted_in(subject, relied))
   for seed in Int(first_seed)..Int(first_seed) + 10 {
-    var searched = Flaky(subject, spells), surveyed = Flaky(subject, spells)
+    var searched = Flaky(planted, spells), surveyed = Flaky(planted, spells)
     _ = explore(
       record,
       seed,
@@ -72,19 +62,13 @@ test "whatever its test's verdicts, a search or a survey returns, or says that t
   }
 }
 
-// A test that works for its first runs, and then fails whatever the layout.
-data Breaking { planted: List<Assumption>, working: Int, runs: Int = 0 }
-
-fn Breaking.run(edit self, layout: Layout) -> Bool {
-  @runs += 1
-  @runs <= @working and keeps_all(@planted, layout)
-}
-
 test "whenever its test breaks, a search says so, or gives the answer that it would have" (
-  subject: Subject,
+  drawn: Subject,
+  relied: List<Pick>,
   seed: Int,
 ) {
-  (record, planted) = (subject.record(), subject.planted())
+  subject = drawn.small()
+  (record, planted) = (subject.record(), planted_in(subject, relied))
   var sound = Breaking { planted, working: Int.max_value() }
   whole = explore(record, seed, tries: 10, test: layout => sound.run(layout))
   for working in 1..=sound.runs {
@@ -99,12 +83,14 @@ test "whenever its test breaks, a search says so, or gives the answer that it wo
 }
 
 test "whenever its test breaks, so does a survey, unless its budget stops it" (
-  subject: Subject,
+  drawn: Subject,
+  relied: List<Pick>,
   seed: Int,
   limit: Limit,
   is_budgeted: Bool,
 ) {
-  (record, planted) = (subject.record(), subject.planted())
+  subject = drawn.small()
+  (record, planted) = (subject.record(), planted_in(subject, relied))
   var sound = Breaking { planted, working: Int.max_value() }
   whole = survey(record, seed, tries: 10, limit: limit, test: layout => sound.run(layout))
   budget = if is_budgeted { some(whole.runs) } else { none }

@@ -2,7 +2,7 @@ import ./assumption { Assumption }
 import ./fieldshuffle { original, shuffled }
 import ./layout { Layout }
 import ./record { Field }
-import ./samples { Pick, Sample, Sketch, connection, three_known, touch, words }
+import ./samples { Subject, connection, three_known, touch, words }
 import ./test/helpers { keeps_all, word_fields }
 
 fn arrangements(record: Record, seed: Int, count: Size = 100) -> List<Layout> {
@@ -12,19 +12,14 @@ fn arrangements(record: Record, seed: Int, count: Size = 100) -> List<Layout> {
 fn different(layouts: [Layout]) -> Int { Set.of(layouts.map(layout => layout.placement)).size }
 
 test "arrangements keep what's known, whatever its order and repeats" (
-  sketches: List<Sketch>,
-  picks: List<Pick>,
+  subject: Subject,
   seed: Int,
 ) {
-  sample = Sample(sketches)
-  known = picks.map(pick => sample.assumption(pick))
-  layouts = arrangements(sample.record(known), seed, 5)
-  for layout in layouts {
-    sample.expect_legal(layout)
-    expect keeps_all(known, layout)
-  }
+  layouts = arrangements(subject.record(), seed, 5)
+  for layout in layouts { subject.expect_legal(layout) }
 
-  expect arrangements(sample.record(known.reversed() + known.last_items(2)), seed, 5) == layouts
+  reordered = subject.known().reversed() + subject.known().last_items(2)
+  expect arrangements(subject.sample().record(reordered), seed, 5) == layouts
 }
 
 test "a known size still lets fields move" {

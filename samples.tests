@@ -5,7 +5,7 @@ import ./assumption { Assumption }
 import ./fieldshuffle { original }
 import ./layout { Layout }
 import ./record { Field, Record }
-import ./test/helpers { word_fields }
+import ./test/helpers { keeps_all, word_fields }
 
 // Fields whose alignments are their sizes, as C's numbers have.
 pub fn numbers(fields: [(Str, Int)]) -> List<Field> {
@@ -88,6 +88,21 @@ pub fn is_lucky(layout: Layout, record: Record, salt: u8, tenths: Int) -> Bool {
   layout == original(record) or rng.below(10) >= tenths
 }
 
+// A test that works for its first runs, and then fails whatever the layout. While it works, it
+// relies on what's planted.
+pub data Breaking { planted: List<Assumption> = [], working: Int, runs: Int = 0 }
+
+pub fn Breaking.run(edit self, layout: Layout) -> Bool {
+  @runs += 1
+  @runs <= @working and keeps_all(@planted, layout)
+}
+
+// An error of a test's own.
+pub data DiskFull {}
+
+// A generated limit for a survey's list.
+pub type Limit = Int where 1 <= it <= 16
+
 pub type Small = Int where 0 <= it <= 9
 pub type Power = Int where 0 <= it <= 4
 pub type Tie = free | also_free | joined | pinned | joined_and_pinned
@@ -166,4 +181,29 @@ pub fn Sample.assumption(self, pick: Pick) -> Assumption {
     :offset => :offset(b, @offsets[second])
     :size => :size(@size)
   }
+}
+
+pub fn Sample.assumptions(self, picks: [Pick]) -> List<Assumption> {
+  picks.map(pick => @assumption(pick))
+}
+
+// A generated record with known assumptions.
+pub data Subject { sketches: List<Sketch>, picks: List<Pick> }
+
+// The same with fewer fields and assumptions, for a test that takes many searches.
+pub fn Subject.small(self) -> Subject {
+  Subject { sketches: @sketches.first_items(12), picks: @picks.first_items(4) }
+}
+
+pub fn Subject.sample(self) -> Sample { Sample(@sketches) }
+
+pub fn Subject.known(self) -> List<Assumption> { @sample().assumptions(@picks) }
+
+pub fn Subject.record(self, more: [Assumption] = []) -> Record { @sample().record(@known() + more) }
+
+// Checks rules 1 and 2 of NOTES.md, including the known assumptions.
+pub fn Subject.expect_legal(self, layout: Layout) {
+  sample = @sample()
+  sample.expect_legal(layout)
+  expect keeps_all(sample.assumptions(@picks), layout)
 }

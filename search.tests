@@ -2,7 +2,9 @@ import sim
 import tasks
 import ./fieldshuffle { explore, original, rearranged, shuffled }
 import ./record { Field }
-import ./samples { Pick, Sample, Sketch, is_lucky, numbers, three_known, touch, words }
+import ./samples {
+  Breaking, DiskFull, Sample, Sketch, Subject, is_lucky, numbers, three_known, touch, words,
+}
 import ./test/helpers { is_kept, keeps_all }
 
 // Checks rule 4 of NOTES.md, as a user could.
@@ -82,23 +84,19 @@ test "whatever the test, the example is minimal, and only legal layouts are trie
 }
 
 test "whatever is declared, the example is minimal, and only layouts that keep it are tried" (
-  sketches: List<Sketch>,
-  picks: List<Pick>,
+  subject: Subject,
   seed: Int,
   salt: u8,
 ) {
-  sample = Sample(sketches)
-  known = picks.map(pick => sample.assumption(pick))
-  record = sample.record(known)
+  record = subject.record()
   tenths = Int(salt) % 10 + 1
   finding = explore(record, seed, tries: 20, test: layout => {
-    sample.expect_legal(layout)
-    expect keeps_all(known, layout)
+    subject.expect_legal(layout)
     is_lucky(layout, record, salt, tenths)
   }) else return
 
   expect_minimal(record, finding, layout => is_lucky(layout, record, salt, tenths))
-  expect sample.record(known + finding.assumptions) succeeds
+  expect subject.record(finding.assumptions) succeeds
 }
 
 test "a field between two at a known distance can leave, and that's named" {
@@ -216,11 +214,9 @@ test "a refused test is put into words" {
     (1, "the test both passed and failed on the same layout"),
   )
 
-  var runs = 0
-  expect explore(words(3, [0]), 1, test: _ => {
-    runs += 1
-    runs <= working
-  }) fails TestError(why) and "{why}" == message
+  var test = Breaking { working }
+  expect explore(words(3, [0]), 1, test: layout => test.run(layout)) fails TestError(why)
+    and "{why}" == message
 }
 
 test "a test that fails just once, or never recovers, isn't blamed on a layout" {
@@ -237,25 +233,16 @@ test "a test that breaks isn't blamed on a layout, even if no change can be undo
   fields = numbers([("f0", 4), ("f1", 2), ("f2", 2), ("f3", 4)])
   (record, seed) = (Record(fields, known: [:size(12)]), each(0..10))
   for working in 1..=100 {
-    var runs = 0
-    expect explore(record, seed, test: _ => {
-      runs += 1
-      runs <= working
-    }) fails TestError.unrepeatable
+    var test = Breaking { working }
+    expect explore(record, seed, test: layout => test.run(layout)) fails TestError.unrepeatable
   }
 }
 
 test "a test that breaks late doesn't get the wrong assumption named" {
   (record, seed, planted) = (words(12), each(0..10), Assumption.distance("f2", "f7", 20))
   for working in 1..=200 {
-    var runs = 0
-    found = explore(record, seed, test: layout => {
-      runs += 1
-      runs <= working and is_kept(planted, layout)
-    }) catch :unrepeatable {
-      continue
-    }
-
+    var test = Breaking { planted: [planted], working }
+    found = explore(record, seed, test: layout => test.run(layout)) catch :unrepeatable { continue }
     expect found is some(finding) and finding.assumptions == [planted]
   }
 }
@@ -275,8 +262,6 @@ test "one wrong verdict, on any run, never leads to a false finding" {
 
   expect_minimal(record, finding, layout => touch(layout, "f3", "f4"))
 }
-
-data DiskFull {}
 
 test "a test's own error ends the search" {
   expect explore(words(3), 1, test: layout => {

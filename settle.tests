@@ -1,8 +1,7 @@
 import ./layout { Layout }
 import ./place { place, shift_of }
 import ./restate { restate }
-import ./samples { Pick, Sample, Sketch, words }
-import ./test/helpers { keeps_all }
+import ./samples { Subject, words }
 import ./unit { units_of }
 
 fn settled(record: Record, wanted: [Int]) -> Text {
@@ -21,19 +20,15 @@ test "a unit that fits nowhere goes home, and evicts what's in its way" {
 }
 
 test "wherever units are wanted, they get spots that keep every assumption" (
-  sketches: List<Sketch>,
-  picks: List<Pick>,
+  subject: Subject,
   wishes: List<i8>,
 ) {
-  sample = Sample(sketches)
-  known = picks.map(pick => sample.assumption(pick))
-  record = sample.record(known)
+  record = subject.record()
   units = units_of(record)
   shifts = settle(record, units, List.filled_by(units.size, i => Int(wishes.get(i) else 0)))
   layout = Layout(record, restate(record, shifts))
 
-  sample.expect_legal(layout)
-  expect keeps_all(known, layout)
+  subject.expect_legal(layout)
   expect List.filled_by(shifts.size, index => shift_of(record, layout.placement, index)) == shifts
 }
 
@@ -44,13 +39,11 @@ test "a unit that's sent home only disturbs the one that's in its way" {
 }
 
 test "the units that are sent home stay there, and the rest still keep every assumption" (
-  sketches: List<Sketch>,
-  picks: List<Pick>,
+  subject: Subject,
   wishes: List<i8>,
   sent: u8,
 ) {
-  sample = Sample(sketches)
-  record = sample.record(picks.map(pick => sample.assumption(pick)))
+  record = subject.record()
   units = units_of(record)
   count = Int(sent) % (units.size + 1)
   away = settle(record, units, List.filled_by(units.size, i => Int(wishes.get(i) else 0)))

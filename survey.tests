@@ -1,6 +1,8 @@
 import random
 import ./fieldshuffle { explore, original, rearranged, survey }
-import ./samples { Pick, Sample, Sketch, connection, is_lucky, of_packet, packet, touch, words }
+import ./samples {
+  Breaking, DiskFull, Limit, Subject, connection, is_lucky, of_packet, packet, touch, words,
+}
 import ./test/helpers { is_kept, keeps_all }
 
 // Checks rules 4 and 9 of NOTES.md, as a user could. `described` takes more assumptions.
@@ -206,24 +208,19 @@ test "a survey of a test with no logic to it ends, even with no limit" {
   )
 }
 
-type Limit = Int where 1 <= it <= 16
-
 test "whatever the test and whatever is declared, a survey is sound, and repeats" (
-  sketches: List<Sketch>,
-  picks: List<Pick>,
+  drawn: Subject,
   seed: Int,
   salt: u8,
   limit: Limit,
 ) {
-  sample = Sample(sketches.first_items(12))
-  known = picks.first_items(4).map(pick => sample.assumption(pick))
-  record = sample.record(known)
+  subject = drawn.small()
+  record = subject.record()
   tenths = Int(salt) % 10 + 1
   var runs = 0
   found = survey(record, seed, tries: 10, limit: limit, test: layout => {
     runs += 1
-    sample.expect_legal(layout)
-    expect keeps_all(known, layout)
+    subject.expect_legal(layout)
     is_lucky(layout, record, salt, tenths)
   })
 
@@ -233,7 +230,7 @@ test "whatever the test and whatever is declared, a survey is sound, and repeats
     found,
     seed,
     10,
-    more => sample.record(known + more),
+    more => subject.record(more),
     layout => is_lucky(layout, record, salt, tenths),
   )
   expect survey(
@@ -244,8 +241,6 @@ test "whatever the test and whatever is declared, a survey is sound, and repeats
     test: layout => is_lucky(layout, record, salt, tenths),
   ) == found
 }
-
-data DiskFull {}
 
 test "a survey fails for the same reasons as a search" {
   record = words(3)
@@ -447,16 +442,14 @@ test "a survey that outgrows both its limit and its budget has a full list, and 
 }
 
 test "whatever the test, a budget gives the whole survey if it's enough, and a sound one if not" (
-  sketches: List<Sketch>,
-  picks: List<Pick>,
+  drawn: Subject,
   seed: Int,
   salt: u8,
   limit: Limit,
   spare: u16,
 ) {
-  sample = Sample(sketches.first_items(12))
-  known = picks.first_items(4).map(pick => sample.assumption(pick))
-  (record, tenths) = (sample.record(known), Int(salt) % 10 + 1)
+  subject = drawn.small()
+  (record, tenths) = (subject.record(), Int(salt) % 10 + 1)
   whole = survey(
     record,
     seed,
@@ -478,7 +471,7 @@ test "whatever the test, a budget gives the whole survey if it's enough, and a s
       found,
       seed,
       10,
-      more => sample.record(known + more),
+      more => subject.record(more),
       layout => is_lucky(layout, record, salt, tenths),
     )
     expect budgeted(
@@ -536,11 +529,13 @@ test "a test may run a search of its own, and those runs don't come out of the b
 test "a test that ignores its layout, and breaks, is refused, with or without a budget" {
   (record, seed, budget) = (words(6), each(0..10), each(none, some(200)))
   for working in 1..=50 {
-    var runs = 0
-    expect survey(record, seed, budget: budget, test: _ => {
-      runs += 1
-      runs <= working
-    }) fails TestError.unrepeatable
+    var test = Breaking { working }
+    expect survey(
+      record,
+      seed,
+      budget: budget,
+      test: layout => test.run(layout),
+    ) fails TestError.unrepeatable
   }
 }
 
@@ -560,14 +555,8 @@ test "a test that fails one run in ten at random gets a survey or an error, with
 test "a test that breaks late is refused, or gets just its own assumption listed" {
   (record, seed, planted) = (words(12), each(0..10), Assumption.distance("f2", "f7", 20))
   for working in 1..=200 {
-    var runs = 0
-    found = survey(record, seed, test: layout => {
-      runs += 1
-      runs <= working and is_kept(planted, layout)
-    }) catch :unrepeatable {
-      continue
-    }
-
+    var test = Breaking { planted: [planted], working }
+    found = survey(record, seed, test: layout => test.run(layout)) catch :unrepeatable { continue }
     expect found.is_complete and found.assumptions() == [planted]
   }
 }
@@ -577,10 +566,13 @@ test "a survey whose last change can't be undone still notices that its test has
   planted: List<Assumption> = [:order("f1", "f7"), :offset("f6", 24)]
   whole = survey(record, 5588, tries: 10, limit: 2, test: layout => keeps_all(planted, layout))
   for working in 1..whole.runs {
-    var runs = 0
-    expect survey(record, 5588, tries: 10, limit: 2, test: layout => {
-      runs += 1
-      runs <= working and keeps_all(planted, layout)
-    }) fails TestError.unrepeatable
+    var test = Breaking { planted, working }
+    expect survey(
+      record,
+      5588,
+      tries: 10,
+      limit: 2,
+      test: layout => test.run(layout),
+    ) fails TestError.unrepeatable
   }
 }
