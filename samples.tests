@@ -1,11 +1,12 @@
-// Records for the other tests, and the rules that their layouts have to keep.
+// What the other .tests files share: records, stand-ins for a user's test, and checks of the rules
+// that layouts, findings and surveys have to keep.
 
 import random
 import ./assumption { Assumption }
-import ./fieldshuffle { original }
+import ./fieldshuffle { Finding, Survey, explore, original, rearranged }
 import ./layout { Layout }
 import ./record { Field, Record }
-import ./test/helpers { keeps_all, word_fields }
+import ./test/helpers { is_kept, keeps_all, word_fields }
 
 // Fields whose alignments are their sizes, as C's numbers have.
 pub fn numbers(fields: [(Str, Int)]) -> List<Field> {
@@ -74,6 +75,16 @@ pub const three_known: List<Assumption> = [
   :size(1600),
   :distance("f100", "f300", 800),
   :order("f10", "f20"),
+]
+
+// The last of six words comes after each of the others.
+pub fn last_of_six() -> List<Assumption> { List.filled_by(5, i => Assumption.order("f{i}", "f5")) }
+
+// Three assumptions that are true of 30 words.
+pub const around_an_order: List<Assumption> = [
+  :distance("f2", "f10", 32),
+  :order("f12", "f15"),
+  :distance("f20", "f28", 32),
 ]
 
 pub fn touch(layout: Layout, first: Str, second: Str) -> Bool {
@@ -206,4 +217,49 @@ pub fn Subject.expect_legal(self, layout: Layout) {
   sample = @sample()
   sample.expect_legal(layout)
   expect keeps_all(sample.assumptions(@picks), layout)
+}
+
+// Checks rule 4 of NOTES.md, as a user could.
+pub fn expect_minimal(record: Record, finding: Finding, test: fn(Layout) -> Bool) {
+  expect finding.assumptions.size == finding.changes.size
+  expect not test(finding.example) and rearranged(record, finding.changes) == finding.example
+  for index in 0..finding.changes.size {
+    var fewer = copy finding.changes
+    _ = fewer.remove(index)
+    undone = rearranged(record, fewer) catch :breaks(_) { continue }
+    expect test(undone)
+  }
+}
+
+// Checks rules 4 and 9 of NOTES.md, as a user could. `described` takes more assumptions.
+pub fn expect_sound(
+  found: Survey,
+  seed: Int,
+  tries: Int,
+  described: fn([Assumption]) -> Record,
+  test: fn(Layout) -> Bool,
+) {
+  record = described([])
+  listed = found.assumptions()
+  expect Set.of(listed).size == listed.size
+  for entry in found.entries {
+    others = listed.filter(other => other != entry.assumption)
+    expect not test(entry.example) and not is_kept(entry.assumption, entry.example)
+    expect rearranged(record, entry.changes) == entry.example
+    expect keeps_all(others, entry.example) or not found.is_complete
+    for index in 0..entry.changes.size {
+      fewer = entry.changes[..index] + entry.changes[index + 1..]
+      undone = rearranged(record, fewer) catch :breaks(_) { continue }
+      expect test(undone) or not keeps_all(others, undone)
+    }
+  }
+
+  if not found.is_complete { return }
+  var seen = Set<Text>()
+  finding = explore(described(listed), seed, tries, test: layout => {
+    seen.add("{layout}")
+    test(layout)
+  })
+
+  expect finding is none and found.layouts == seen.size
 }

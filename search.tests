@@ -3,21 +3,10 @@ import tasks
 import ./fieldshuffle { explore, original, rearranged, shuffled }
 import ./record { Field }
 import ./samples {
-  Breaking, DiskFull, Sample, Sketch, Subject, is_lucky, numbers, three_known, touch, words,
+  Breaking, DiskFull, Sample, Sketch, Subject, expect_minimal, is_lucky, numbers, three_known,
+  touch, words,
 }
 import ./test/helpers { is_kept, keeps_all }
-
-// Checks rule 4 of NOTES.md, as a user could.
-fn expect_minimal(record: Record, finding: Finding, test: fn(Layout) -> Bool) {
-  expect finding.assumptions.size == finding.changes.size
-  expect not test(finding.example) and rearranged(record, finding.changes) == finding.example
-  for index in 0..finding.changes.size {
-    var fewer = copy finding.changes
-    _ = fewer.remove(index)
-    undone = rearranged(record, fewer) catch :breaks(_) { continue }
-    expect test(undone)
-  }
-}
 
 test "a test that assumes nothing gets the original, and then the seed's arrangements" {
   record = words(5)
