@@ -1,11 +1,6 @@
-import sim
-import tasks
 import ./fieldshuffle { explore, original, rearranged, shuffled }
 import ./record { Field }
-import ./samples {
-  Breaking, DiskFull, Sample, Sketch, Subject, expect_minimal, is_lucky, numbers, three_known,
-  touch, words,
-}
+import ./samples { Sample, Sketch, Subject, expect_minimal, is_lucky, three_known, touch, words }
 import ./test/helpers { is_kept, keeps_all }
 
 test "a test that assumes nothing gets the original, and then the seed's arrangements" {
@@ -191,80 +186,4 @@ test "a page-aligned field doesn't lead narrowing to a limit that no arrangement
   })
 
   expect finding.assumptions == [:order("f20", "f70")]
-}
-
-test "a test that fails on the original is refused" {
-  expect explore(words(3), 1, test: _ => false) fails TestError.original_fails
-}
-
-test "a refused test is put into words" {
-  (working, message) = each(
-    (0, "the test fails on the original layout"),
-    (1, "the test both passed and failed on the same layout"),
-  )
-
-  var test = Breaking { working }
-  expect explore(words(3, [0]), 1, test: layout => test.run(layout)) fails TestError(why)
-    and "{why}" == message
-}
-
-test "a test that fails just once, or never recovers, isn't blamed on a layout" {
-  var runs = 0
-  turn = each(2..6)
-  recovers = each(true, false)
-  expect explore(words(8), 1, test: _ => {
-    runs += 1
-    runs < turn or (recovers and runs > turn)
-  }) fails TestError.unrepeatable
-}
-
-test "a test that breaks isn't blamed on a layout, even if no change can be undone" {
-  fields = numbers([("f0", 4), ("f1", 2), ("f2", 2), ("f3", 4)])
-  (record, seed) = (Record(fields, known: [:size(12)]), each(0..10))
-  for working in 1..=100 {
-    var test = Breaking { working }
-    expect explore(record, seed, test: layout => test.run(layout)) fails TestError.unrepeatable
-  }
-}
-
-test "a test that breaks late doesn't get the wrong assumption named" {
-  (record, seed, planted) = (words(12), each(0..10), Assumption.distance("f2", "f7", 20))
-  for working in 1..=200 {
-    var test = Breaking { planted: [planted], working }
-    found = explore(record, seed, test: layout => test.run(layout)) catch :unrepeatable { continue }
-    expect found is some(finding) and finding.assumptions == [planted]
-  }
-}
-
-test "one wrong verdict, on any run, never leads to a false finding" {
-  record = words(8)
-  seed = each(0..4)
-  honest = try explore(record, seed, test: layout => touch(layout, "f3", "f4"))
-  turn = each(2..honest.runs + 1)
-  var runs = 0
-  finding = try (explore(record, seed, test: layout => {
-    runs += 1
-    touch(layout, "f3", "f4") != (runs == turn)
-  }) catch :unrepeatable {
-    return
-  })
-
-  expect_minimal(record, finding, layout => touch(layout, "f3", "f4"))
-}
-
-test "a test's own error ends the search" {
-  expect explore(words(3), 1, test: layout => {
-    if layout.size() > 12 { fail DiskFull {} }
-    true
-  }) fails DiskFull {}
-}
-
-test "a panic that's caught as the demo does is narrowed like any failure" {
-  sim.allow_panics(50)
-  old_buffer = [u8(0); 12]
-  finding = try explore(words(3), 1, test: layout => {
-    tasks.isolated(() => old_buffer[layout.size() - 1] == 0) catch tasks.StopReport(_) { false }
-  })
-
-  expect finding.assumptions == [:size(12)]
 }

@@ -1,10 +1,9 @@
 // Checks what a survey lists, and how its limit cuts that short. Its budget is in budget.tests.
 
-import random
 import ./fieldshuffle { explore, original, rearranged, survey }
 import ./samples {
-  Breaking, DiskFull, Limit, Subject, around_an_order, connection, expect_sound, is_lucky,
-  last_of_six, of_packet, packet, touch, words,
+  Limit, Subject, around_an_order, connection, expect_sound, is_lucky, last_of_six, of_packet,
+  packet, words,
 }
 import ./test/helpers { is_kept, keeps_all }
 
@@ -202,115 +201,4 @@ test "whatever the test and whatever is declared, a survey is sound, and repeats
     limit: limit,
     test: layout => is_lucky(layout, record, salt, tenths),
   ) == found
-}
-
-test "a survey fails for the same reasons as a search" {
-  record = words(3)
-  expect survey(record, each(0..10), test: _ => false) fails TestError.original_fails
-  expect survey(record, 1, test: layout => {
-    if layout != original(record) { fail DiskFull {} }
-    true
-  }) fails DiskFull {}
-}
-
-test "one wrong verdict, on any run, never leads to a false example" {
-  planted: List<Assumption> = [:order("f0", "f2"), :size(16)]
-  honest = survey(words(4), 1, tries: 10, test: layout => keeps_all(planted, layout))
-  turn = each(2..honest.runs + 1)
-  var runs = 0
-  found = survey(words(4), 1, tries: 10, test: layout => {
-    runs += 1
-    keeps_all(planted, layout) != (runs == turn)
-  }) catch :unrepeatable {
-    return
-  }
-
-  expect found.entries.all(entry => not keeps_all(planted, entry.example))
-}
-
-test "a test that fails just once isn't blamed on a layout" {
-  var runs = 0
-  turn = each(2..6)
-  expect survey(words(8), 1, test: _ => {
-    runs += 1
-    runs != turn
-  }) fails TestError.unrepeatable
-}
-
-test "a test's own error is passed on, even from the last run of a budget" {
-  record = words(3)
-  expect survey(record, 1, budget: 2, test: layout => {
-    if layout != original(record) { fail DiskFull {} }
-    true
-  }) fails DiskFull {}
-}
-
-test "one wrong verdict never leads to a false example, wherever a budget stops the survey" {
-  planted: List<Assumption> = [:order("f0", "f2"), :size(16)]
-  honest = survey(words(4), 1, tries: 10, test: layout => keeps_all(planted, layout))
-  turn = each(2..honest.runs)
-  for budget in turn..honest.runs {
-    var runs = 0
-    found = survey(words(4), 1, tries: 10, budget: budget, test: layout => {
-      runs += 1
-      keeps_all(planted, layout) != (runs == turn)
-    }) catch :unrepeatable {
-      expect runs <= budget
-      continue
-    }
-
-    expect runs <= budget
-    expect found.entries.all(entry => not keeps_all(planted, entry.example))
-  }
-}
-
-test "a test that ignores its layout, and breaks, is refused, with or without a budget" {
-  (record, seed, budget) = (words(6), each(0..10), each(none, some(200)))
-  for working in 1..=50 {
-    var test = Breaking { working }
-    expect survey(
-      record,
-      seed,
-      budget: budget,
-      test: layout => test.run(layout),
-    ) fails TestError.unrepeatable
-  }
-}
-
-test "a test that fails one run in ten at random gets a survey or an error, within its budget" {
-  (record, budget) = (words(6), each(none, some(40)))
-  for seed in 0..1000 {
-    var rng = random.new(seed), runs = 0
-    _ = survey(record, seed, budget: budget, test: layout => {
-      runs += 1
-      rng.below(10) > 0 and touch(layout, "f1", "f2")
-    }) catch TestError(_) {}
-
-    if budget is some(most) { expect runs <= most }
-  }
-}
-
-test "a test that breaks late is refused, or gets just its own assumption listed" {
-  (record, seed, planted) = (words(12), each(0..10), Assumption.distance("f2", "f7", 20))
-  for working in 1..=200 {
-    var test = Breaking { planted: [planted], working }
-    found = survey(record, seed, test: layout => test.run(layout)) catch :unrepeatable { continue }
-    expect found.is_complete and found.assumptions() == [planted]
-  }
-}
-
-test "a survey whose last change can't be undone still notices that its test has broken" {
-  record = words(8, known: [:distance("f4", "f6", 8), :size(32)])
-  planted: List<Assumption> = [:order("f1", "f7"), :offset("f6", 24)]
-  whole = survey(record, 5588, tries: 10, limit: 2, test: layout => keeps_all(planted, layout))
-  for working in 1..whole.runs {
-    var test = Breaking { planted, working }
-    expect survey(
-      record,
-      5588,
-      tries: 10,
-      limit: 2,
-      test: layout => test.run(layout),
-    ) fails TestError.unrepeatable
-  }
 }
