@@ -1,3 +1,5 @@
+// Checks which assumption is named, including rule 7 of NOTES.md, and the runs that naming takes.
+
 import random
 import ./assumption { Assumption }
 import ./fieldshuffle { explore, original, shuffled, survey }
