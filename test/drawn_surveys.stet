@@ -1,5 +1,5 @@
 // Measures how often a survey's list is right, for drawn tests with two to four assumptions. This
-// prints README.md's table, and fails if a count falls below it.
+// prints the table in bench/README.md, and fails if a count falls below it.
 
 import random
 import ../fieldshuffle { Assumption, Field, Layout, Record, original, shuffled, survey }
