@@ -38,6 +38,7 @@ fn single_out<E>(edit trials: Trials, suspects: [Fact], test: fn(Layout) -> Bool
   bits = trials.record.catalog.members.size.bit_width()
   var left = copy suspects, start = 0, end = trials.record.blocks.size + 1
   for bit in reverse 0..bits {
+    // Each bit takes at most one run, here and in the second search.
     invariant trials.extends(old trials) and trials.runs <= old trials.runs + bits - bit
 
     if sift(edit trials, edit left, start, end - (1 << bit), test) { end -= 1 << bit }

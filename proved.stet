@@ -232,6 +232,7 @@ pub fn survey_any_test(
       }
     }
   } by {
+    // The survey's own claims speak of `is_true_of`, and this one of what a user can see.
     means_the_same(other.assumption, entry.example)
   }
 

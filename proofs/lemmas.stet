@@ -101,6 +101,7 @@ proof fn all_replay(record: Record, changes: List<Change>) {
       }
     }
   } by {
+    // Leaving out a change leaves out just its own edit, so the rest replay in the same way.
     replays_without(record, changes, edits, i)
   }
 }
